@@ -1,0 +1,19 @@
+# Notes
+
+## Open questions
+SPEC.md is a short brief. These are the readings that the game takes, and the owner may want others.
+
+- **Can a boat be slipped into the middle of a raft?** No. An arrival ties to the outside. To make up for that, up to three boats wait at once, and the player takes them in any order.
+- **Does the depth change along a raft, or with the tide?** No. Each raft has one depth, which is its depth at low water. Otherwise closing up could put a boat aground.
+- **Does every crossing bring a complaint?** No, only one over a crew that has gone to bed.
+- **How early is early?** Before 8am, for every crew.
+- **Does a boat that's sent away complain?** No, since a complaint has to name a crossing or a departure. Only its fee is lost.
+
+## Rules that must always hold
+1. A boat never lies outside a lighter one.
+2. A boat never lies in water too shallow for it.
+3. When a boat leaves, the others close up in the same order, and no other boat moves or goes missing.
+4. Every complaint names the crossing or departure that caused it, and comes from a crew that it really woke.
+5. A crew crosses every deck between its own and the dock, and an early departure wakes everyone farther out.
+6. I'm never misled: a boat leaves within the hours that it gave, and a berth costs what the forecast said.
+7. I'm never stuck: a boat that fits is always accepted, and the week can always be played to its end.
