@@ -1,0 +1,55 @@
+// A row of boats tied side by side. Only this module can change one, so its claims hold for every
+// raft in the game.
+import ./boat { Boat, Depth }
+
+// Any more would block the fairway.
+pub const max_boats = 5
+
+// The first boat lies against the dock.
+pub type Raft { pub readonly depth: Depth, pub readonly boats: List<Boat> }
+  // No boat lies outside a lighter one.
+  claim every outer in 0..@boats.size {
+    every inner in 0..outer { @boats[outer].kind.tons <= @boats[inner].kind.tons }
+  }
+  // No boat lies in water too shallow for it.
+  claim every boat in @boats { boat.draft <= @depth }
+  claim @boats.size <= max_boats
+
+pub type Refusal = too_shallow | full | too_heavy
+
+pub fn Raft.new(depth: Depth) -> Raft { Raft { depth, boats: [] } }
+
+pub spec fn has_room_for(raft: Raft, boat: Boat) -> Bool {
+  raft.boats.size < max_boats
+    and boat.draft <= raft.depth
+    and every inner in raft.boats { boat.kind.tons <= inner.kind.tons }
+}
+
+// Says why the boat can't be tied to the outside of this raft, or returns none if it can.
+pub fn Raft.refusal(self, boat: Boat) -> Refusal? {
+  claim (result is none) == has_room_for(self, boat)
+
+  if boat.draft > @depth { return :too_shallow }
+  if @boats.size == max_boats { return :full }
+  if @boats.last() is some(outermost) and boat.kind.tons > outermost.kind.tons { return :too_heavy }
+  none
+}
+
+pub fn Raft.tie(edit self, boat: Boat) {
+  claim succeeds == has_room_for(old self, boat)
+  claim @boats == if succeeds { old @boats + [boat] } else { old @boats }
+  claim @depth == old @depth
+
+  if @refusal(boat) is some(reason) { fail reason }
+  @boats.push(boat)
+}
+
+// Lets one boat go. Those outside it close up in the same order.
+pub fn Raft.cast_off(edit self, place: Size) {
+  require place < @boats.size
+
+  claim @boats == (old @boats)[..place] + (old @boats)[place + 1..]
+  claim @depth == old @depth
+
+  @boats.remove(place)
+}
