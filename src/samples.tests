@@ -1,5 +1,6 @@
-// Boats and rafts for the tests.
+// Boats, rafts and games for the tests.
 import ./boat { Boat, Crew, Delay, Depth, Kind, Night, WindowStart }
+import ./game { Game }
 import ./raft { Raft }
 
 // By default it fits anywhere and disturbs nobody.
@@ -25,3 +26,16 @@ pub fn raft_of(boats: [Boat]) -> Raft {
 }
 
 pub fn names(boats: [Boat]) -> Text { boats.map(each => each.name).join(" ") }
+
+// A week in which these boats come on Monday, and one small boat on each evening after that.
+pub fn week_of(monday: [Boat]) -> Game {
+  Game.new([
+    copy monday,
+    [boat("Tue", kind: :dayboat, last_night: 1)],
+    [boat("Wed", kind: :dayboat, last_night: 2)],
+    [boat("Thu", kind: :dayboat, last_night: 3)],
+    [boat("Fri", kind: :dayboat, last_night: 4)],
+    [boat("Sat", kind: :dayboat, last_night: 5)],
+    [boat("Sun", kind: :dayboat, last_night: 6)],
+  ])
+}
