@@ -1,6 +1,7 @@
 // One holiday week in the harbor. This module knows nothing about the screen.
 import ./arrivals { Schedule }
-import ./boat { Boat, Depth, Night }
+import ./boat { Boat, Depth, Night, final_night }
+import ./event { Action, Event }
 import ./raft { Raft, has_room_for }
 
 // The places along the dock where a raft can lie.
@@ -14,7 +15,20 @@ pub table Berth | title: Str  | depth: Depth {
 // The player chooses among this many boats at the head of the queue.
 pub const max_waiting = 3
 
-pub type Phase = evening | night
+pub const starting_goodwill = 30
+
+// It's morning once the night's last boat has left. The week is over after Sunday night, or on the
+// first morning with no goodwill.
+pub type Phase = evening | night | morning | over
+
+data Spot { berth: Berth, place: Size }
+
+// A line of the logbook. A crew that leaves without ever having been woken gives its thanks.
+pub data Entry { night: Night, berth: Berth, event: Event, gives_thanks: Bool }
+
+pub fn Entry.goodwill(self) -> Int {
+  (if @gives_thanks { 1 } else { 0 }) - @event.cost()
+}
 
 pub type Game {
   schedule: Schedule,
@@ -24,6 +38,9 @@ pub type Game {
   pub readonly rafts: [Raft; 4],
   // This evening's boats that haven't been dealt with.
   pub readonly queue: List<Boat>,
+  // Tonight's crews that have yet to cross a deck, with the next one last.
+  ashore: List<Spot> = [],
+  pub readonly log: List<Entry> = [],
   pub readonly fees: Int = 0,
   pub readonly sent_away: Int = 0,
 }
@@ -44,6 +61,8 @@ pub fn Game.new(schedule: Schedule) -> Game {
 pub fn Game.raft(self, berth: Berth) -> read Raft { @rafts[Int(berth)] }
 
 pub fn Game.waiting(self) -> [Boat] { @queue.first_items(max_waiting) }
+
+pub fn Game.goodwill(self) -> Int { starting_goodwill + @log.sum(entry => entry.goodwill()) }
 
 // Ties one of the waiting boats to the outside of a raft, or fails with the raft's refusal.
 pub fn Game.tie_up(edit self, choice: Size, berth: Berth) {
@@ -79,4 +98,85 @@ fn Game.leave_queue(edit self, choice: Size) {
 fn Game.begin_night(edit self) {
   @phase = :night
   @fees += @rafts.sum(raft => raft.boats.sum(boat => boat.kind.fee))
+
+  // The crew against the dock has no deck to cross.
+  crossers = @spots().filter(spot => spot.place > 0)
+  @ashore = crossers.sorted_by(spot => @boat_at(spot).crew.bedtime).reversed()
+}
+
+fn Game.spots(self) -> List<Spot> {
+  var spots = List<Spot>()
+  for berth in Berth.all {
+    for place in 0..@raft(berth).boats.size { spots.push(Spot { berth, place }) }
+  }
+
+  spots
+}
+
+fn Game.boat_at(self, spot: Spot) -> read Boat { @raft(spot.berth).boats[spot.place] }
+
+// Of those that leave in the same hour the outermost goes first, so they don't wake each other.
+fn Game.next_to_leave(self) -> Spot? {
+  due = @spots().filter(spot => @boat_at(spot).last_night == @night)
+  due.min_by(spot => (@boat_at(spot).leaves_at(), -spot.place))
+}
+
+// True if `entry` tells of the raft as it lay, and accounts for all that has changed in the harbor.
+spec fn accounts_for(entry: Entry, before: Game, after: Game) -> Bool {
+  event = entry.event
+  event.boats == before.raft(entry.berth).boats and every berth: Berth {
+    if berth == entry.berth and event.action is :departure {
+      after.raft(berth).boats == event.boats[..event.place] + event.boats[event.place + 1..]
+    } else {
+      after.raft(berth) == before.raft(berth)
+    }
+  }
+}
+
+// Plays the night's next crossing or departure, or ends the night if there are no more.
+pub fn Game.advance(edit self) {
+  require @phase is :night
+
+  claim if @phase is :night {
+    @log.last() is some(entry)
+      and @log == old @log + [entry]
+      and accounts_for(entry, old self, self)
+  } else {
+    @log == old @log and @rafts == old @rafts
+  }
+
+  if @ashore.pop() is some(spot) {
+    @record(:crossing, spot)
+  } else if @next_to_leave() is some(spot) {
+    @record(:departure, spot)
+    @rafts[Int(spot.berth)].cast_off(spot.place)
+  } else {
+    @phase = :morning
+  }
+}
+
+fn Game.record(edit self, action: Action, spot: Spot) {
+  event = Event.new(action, @raft(spot.berth).boats, spot.place)
+  gives_thanks = action is :departure and not @log.any(entry => entry.event.woke(event.mover()))
+  @log.push(Entry { night: @night, berth: spot.berth, event, gives_thanks })
+}
+
+pub fn Game.finish_night(edit self) {
+  while @phase is :night { @advance() }
+}
+
+// Goes on to the next evening, or ends the week.
+pub fn Game.leave_morning(edit self) {
+  require @phase is :morning
+
+  claim @rafts == old @rafts and @log == old @log
+
+  if @night == final_night or @goodwill() <= 0 {
+    @phase = :over
+    return
+  }
+
+  @night += 1
+  @queue = @schedule[@night]
+  @phase = :evening
 }
