@@ -1,0 +1,92 @@
+// The picture of the harbor: the dock along the top, and a raft hanging from it at each berth.
+import extra/tui { Color, Frame, Style }
+import ./boat { Boat, Kind }
+import ./game { Berth, Game }
+import ./raft { max_boats }
+import ./words
+
+pub const berth_columns = 20
+const boat_rows = 2
+pub const rows = 1 + max_boats * boat_rows
+
+const ink: Color = :numbered(16)
+const planks: Color = :numbered(137)
+
+// A hull's length in columns, and its paint.
+table hull(kind: Kind) -> (Size, u8) {
+  :dayboat   => (15, 231)
+  :sloop     => (16, 195)
+  :catamaran => (16, 158)
+  :racer     => (16, 229)
+  :ketch     => (17, 223)
+  :barge     => (17, 151)
+  :schooner  => (18, 183)
+}
+
+table water(berth: Berth) -> Color {
+  :slipway   => :numbered(31)
+  :chandlery => :numbered(25)
+  :fuel_dock => :numbered(24)
+  :pierhead  => :numbered(18)
+}
+
+// Solid things are drawn in reverse, so that they still stand out on a terminal with no colors.
+fn solid(color: Color) -> Style { Style { color, background: ink, reverse: true } }
+
+fn top_row(place: Int) -> Int { 1 + place * boat_rows }
+
+// The two lines that are written on a boat's deck.
+fn markings(boat: Boat) -> (Text, Text) {
+  (length, _) = hull(boat.kind)
+  tons = "{boat.kind.tons}t"
+  (
+    " {boat.name}".pad_end(length - tons.size) + tons,
+    " ☾{words.time(boat.crew.bedtime).pad_end(4)} {words.leaving(boat).pad_end(length - 7)}",
+  )
+}
+
+// One berth's strip of the picture.
+pub type Strip { frame: Frame, sea: Color }
+
+pub fn Strip.new(berth: Berth) -> Strip {
+  var frame = Frame.new((berth_columns, rows))
+  sea = water(berth)
+  sign = " {Int(berth) + 1} {berth.title} {words.meters(berth.depth)}"
+  frame.put(0, 0, sign.pad_end(berth_columns), solid(planks))
+
+  ripples = Style { color: :numbered(74), background: sea }
+  for row in 1..rows {
+    frame.put(0, row, " ".repeat(berth_columns), ripples)
+    frame.put((row * row * 3 + row * 4 + Int(berth) * 7) % 19, row, "~", ripples)
+  }
+
+  Strip { frame, sea }
+}
+
+pub fn Strip.add_boat(edit self, boat: Boat, place: Int) {
+  (length, paint) = hull(boat.kind)
+  (upper, lower) = markings(boat)
+  deck = solid(:numbered(paint))
+  bow = Style { color: :numbered(paint), background: @sea }
+  row = top_row(place)
+  @frame.put(1, row, upper, Style { ..deck, bold: true })
+  @frame.put(1, row + 1, lower, Style { ..deck, underline: true })
+  @frame.put(1 + length, row, "◣", bow)
+  @frame.put(1 + length, row + 1, "◤", bow)
+}
+
+// Shows where a waiting boat would lie.
+pub fn Strip.add_outline(edit self, boat: Boat, place: Int) {
+  (upper, lower) = markings(boat)
+  style = Style { color: :numbered(226), background: @sea, bold: true }
+  @frame.put(0, top_row(place), "┌{upper}╮", style)
+  @frame.put(0, top_row(place) + 1, "└{lower}╯", style)
+}
+
+pub fn Strip.at_rest(game: Game, berth: Berth) -> Strip {
+  var strip = Strip.new(berth)
+  for place, boat in game.raft(berth).boats { strip.add_boat(boat, place) }
+  strip
+}
+
+pub fn Strip.draw(self, edit frame: Frame) { frame.put_frame(0, 0, @frame) }

@@ -1,0 +1,111 @@
+// The evening's screen, where the player places the arriving boats.
+import extra/term_ui as ui
+import extra/tui { Style }
+import ./app { App }
+import ./boat { Boat }
+import ./chart { Strip }
+import ./forecast
+import ./game { Berth, Game, max_waiting }
+import ./styles
+import ./words
+
+pub fn show(edit app: App) {
+  boat = app.game.waiting()[app.choice]
+  ui.row(() => for berth in Berth.all { berth_column(app.game, berth, boat, berth == app.berth) })
+  waiting_list(app)
+  ui.column(height: :fill, padding: (1, 0), () => advice(app.game, app.berth, boat))
+
+  if ui.is_pressed(:up) { app.move_choice(-1) }
+  if ui.is_pressed(:down) { app.move_choice(1) }
+  if ui.is_pressed(:left) { app.move_berth(-1) }
+  if ui.is_pressed(:right) { app.move_berth(1) }
+  for berth in Berth.all {
+    if ui.is_pressed(:char(Char(u8('1' + Int(berth))))) { app.berth = berth }
+  }
+
+  if ui.is_pressed(:enter) or ui.is_pressed(:char(' ')) { app.tie_up() }
+  if ui.is_pressed(:char('x')) { app.send_away() }
+}
+
+fn berth_column(game: Game, berth: Berth, boat: Boat, is_selected: Bool) {
+  raft = game.raft(berth)
+  var strip = Strip.at_rest(game, berth)
+  if is_selected and raft.refusal(boat) is none { strip.add_outline(boat, raft.boats.size) }
+
+  (text, style) = verdict(game, berth, boat)
+  ui.column(width: :fixed(chart.berth_columns), () => {
+    ui.canvas(height: :fixed(chart.rows), (edit frame) => strip.draw(edit frame))
+    ui.label(
+      if is_selected { " ▲ {text} ▲ " } else { text },
+      style: Style { ..style, reverse: is_selected },
+      align: :center,
+    )
+  })
+}
+
+fn verdict(game: Game, berth: Berth, boat: Boat) -> (Text, Style) {
+  raft = game.raft(berth)
+  if raft.refusal(boat) is some(reason) { return (words.short_refusal(reason), styles.bad) }
+
+  (least, most) = forecast.cost_range(raft.boats, boat, game.night)
+  if most == 0 {
+    ("all quiet", styles.good)
+  } else {
+    ("costs {words.range(least, most)}", styles.risky)
+  }
+}
+
+fn waiting_list(app: App) {
+  waiting = app.game.waiting()
+  ui.column(height: :fixed(max_waiting + 3), () => {
+    ui.label(
+      "   Waiting      Size            Draft  Crew       Bedtime  Leaves       Pays",
+      style: styles.muted,
+    )
+    for choice, boat in waiting {
+      is_selected = choice == app.choice
+      mark = if is_selected { "►" } else { " " }
+      ui.label(" {mark} {details(app.game, boat)} ", style: Style { reverse: is_selected })
+    }
+
+    later = app.game.queue.size - waiting.size
+    if later > 0 {
+      ui.label("   and {later} more on the way in", style: styles.muted)
+    }
+  })
+}
+
+fn details(game: Game, boat: Boat) -> Text {
+  nights = boat.last_night - game.night + 1
+  cells = [
+    boat.name.pad_end(13),
+    "{boat.kind.tons}t".pad_start(3) + " {boat.kind.name}".pad_end(13),
+    words.meters(boat.draft).pad_end(7),
+    words.crew(boat.crew).pad_end(11),
+    words.time(boat.crew.bedtime).pad_end(9),
+    "{words.leaving(boat)}am".pad_end(13),
+    "{words.dollars(boat.kind.fee)} ×{nights}",
+  ]
+
+  cells.join("")
+}
+
+// Gives the reasons for the selected berth's verdict.
+fn advice(game: Game, berth: Berth, boat: Boat) {
+  raft = game.raft(berth)
+  if raft.refusal(boat) is some(reason) {
+    ui.label(words.refusal(reason, raft, boat), style: styles.bad)
+    if game.rafts.all(other => other.refusal(boat) is not none) {
+      ui.label("No raft can take {boat.name} tonight. Press x to send the boat on.")
+    }
+
+    return
+  }
+
+  troubles =
+    raft.boats.filter_map(inner => words.clash(forecast.clash(inner, boat, game.night), inner))
+  for trouble in troubles { ui.label(trouble, style: styles.risky) }
+  if troubles.is_empty() {
+    ui.label("Nobody would lose any sleep with {boat.name} here.", style: styles.good)
+  }
+}

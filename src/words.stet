@@ -1,0 +1,63 @@
+// How the game says things.
+import ./boat { Boat, Crew, Depth, Hour, Night }
+import ./forecast { Clash }
+import ./raft { Raft, Refusal, max_boats }
+
+const day_names: [Str; 7] = [
+  "Monday", "Tuesday", "Wednesday", "Thursday", "Friday", "Saturday", "Sunday",
+]
+
+pub fn day(night: Night) -> Str { day_names[night] }
+
+pub fn morning_after(night: Night) -> Str { day_names[(night + 1) % 7] }
+
+pub fn time(hour: Hour) -> Text {
+  if hour < 0 { "{hour + 12}pm" } else if hour == 0 { "12am" } else { "{hour}am" }
+}
+
+pub fn meters(depth: Depth) -> Text { "{depth / 10}.{depth % 10}m" }
+
+pub fn dollars(amount: Int) -> Text { "${amount.with_commas()}" }
+
+// As in "Sat 5-7".
+pub fn leaving(boat: Boat) -> Text {
+  "{morning_after(boat.last_night).first_bytes(3)} {boat.earliest}-{boat.latest()}"
+}
+
+pub fn crew(crew: Crew) -> Text { crew.name.replace("_", " ") }
+
+pub fn range(least: Int, most: Int) -> Text {
+  if least == most { "{least}" } else { "{least}-{most}" }
+}
+
+pub fn short_refusal(refusal: Refusal) -> Text { refusal.name.replace("_", " ") }
+
+pub fn refusal(refusal: Refusal, raft: Raft, boat: Boat) -> Text {
+  match refusal {
+    :too_shallow =>
+      "{boat.name} draws {meters(boat.draft)}, and there's only {meters(raft.depth)} here."
+    :full => "More than {max_boats} boats in a raft would block the fairway."
+    :too_heavy => {
+      outermost = raft.boats.last() else panic("any boat may lie against the dock")
+      "{boat.name} ({boat.kind.tons}t) can't hang outside {outermost.name} ({outermost.kind.tons}t)."
+    }
+  }
+}
+
+// Returns none if the two boats can't trouble each other.
+pub fn clash(clash: Clash, inner: Boat) -> Text? {
+  var troubles = List<Text>()
+  if clash.crossings > 0 {
+    troubles.push("is in bed by {time(inner.crew.bedtime)} (costs {clash.crossings})")
+  }
+
+  if clash.most_departure > 0 {
+    cost = range(clash.least_departure, clash.most_departure)
+    troubles.push("leaves {leaving(inner)}am (costs {cost})")
+  }
+
+  if troubles.is_empty() { none } else { "{inner.name} {troubles.join(" and ")}." }
+}
+
+expect [time(-3), time(0), time(1), time(11)] == ["9pm", "12am", "1am", "11am"]
+expect morning_after(6) == "Monday" and meters(5) == "0.5m" and dollars(1200) == "$1,200"
