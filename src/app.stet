@@ -1,6 +1,10 @@
 // A game, and where the player's attention is.
 import ./arrivals { Seed, schedule }
-import ./game { Berth, Game }
+import ./game { Berth, Entry, Game }
+
+// How long an event is on the screen. One that wakes somebody stays for long enough to read.
+const quiet_beats = 7
+const noisy_beats = 20
 
 pub data App {
   seed: Seed,
@@ -8,6 +12,8 @@ pub data App {
   // Which of the waiting boats is selected, and which berth.
   choice: Size = 0,
   berth: Berth = :slipway,
+  // How far the night's latest event has been animated.
+  beat: Size = 0,
 }
 
 // It's short enough to pass on to a friend.
@@ -26,10 +32,25 @@ pub fn App.move_berth(edit self, step: Int) {
 pub fn App.tie_up(edit self) {
   // The screen already says why a berth is refused.
   @game.tie_up(@choice, @berth) catch _ { return }
-  @choice = 0
+  (@choice, @beat) = (0, 0)
 }
 
 pub fn App.send_away(edit self) {
   @game.send_away(@choice)
-  @choice = 0
+  (@choice, @beat) = (0, 0)
+}
+
+// The event that's being animated.
+pub fn App.playing(self) -> read Entry? {
+  entry = try @game.log.last()
+  if @game.phase is :night and entry.night == @game.night { entry } else { none }
+}
+
+pub fn App.next_beat(edit self) {
+  is_noisy = @playing() is some(entry) and not entry.event.complaints.is_empty()
+  @beat += 1
+  if @beat < (if is_noisy { noisy_beats } else { quiet_beats }) { return }
+
+  @beat = 0
+  @game.advance()
 }

@@ -1,6 +1,7 @@
 // The picture of the harbor: the dock along the top, and a raft hanging from it at each berth.
 import extra/tui { Color, Frame, Style }
 import ./boat { Boat, Kind }
+import ./event { Event }
 import ./game { Berth, Game }
 import ./raft { max_boats }
 import ./words
@@ -11,6 +12,9 @@ pub const rows = 1 + max_boats * boat_rows
 
 const ink: Color = :numbered(16)
 const planks: Color = :numbered(137)
+const night_water: Color = :numbered(17)
+const woken_paint: Color = :numbered(210)
+const lantern = Style { color: :numbered(226), background: ink, bold: true }
 
 // A hull's length in columns, and its paint.
 table hull(kind: Kind) -> (Size, u8) {
@@ -48,9 +52,9 @@ fn markings(boat: Boat) -> (Text, Text) {
 // One berth's strip of the picture.
 pub type Strip { frame: Frame, sea: Color }
 
-pub fn Strip.new(berth: Berth) -> Strip {
+fn Strip.new(berth: Berth, is_dark: Bool) -> Strip {
   var frame = Frame.new((berth_columns, rows))
-  sea = water(berth)
+  sea = if is_dark { night_water } else { water(berth) }
   sign = " {Int(berth) + 1} {berth.title} {words.meters(berth.depth)}"
   frame.put(0, 0, sign.pad_end(berth_columns), solid(planks))
 
@@ -63,16 +67,18 @@ pub fn Strip.new(berth: Berth) -> Strip {
   Strip { frame, sea }
 }
 
-pub fn Strip.add_boat(edit self, boat: Boat, place: Int) {
+fn Strip.add_boat(edit self, boat: Boat, place: Int, column: Int = 1, is_woken: Bool = false) {
   (length, paint) = hull(boat.kind)
   (upper, lower) = markings(boat)
-  deck = solid(:numbered(paint))
-  bow = Style { color: :numbered(paint), background: @sea }
+  color: Color = if is_woken { woken_paint } else { :numbered(paint) }
+  deck = solid(color)
+  bow = Style { color, background: @sea }
   row = top_row(place)
-  @frame.put(1, row, upper, Style { ..deck, bold: true })
-  @frame.put(1, row + 1, lower, Style { ..deck, underline: true })
-  @frame.put(1 + length, row, "◣", bow)
-  @frame.put(1 + length, row + 1, "◤", bow)
+  @frame.put(column, row, upper, Style { ..deck, bold: true })
+  @frame.put(column, row + 1, lower, Style { ..deck, underline: true })
+  @frame.put(column + length, row, "◣", bow)
+  @frame.put(column + length, row + 1, "◤", bow)
+  if is_woken { @frame.put(0, row, "!", Style { ..bow, bold: true }) }
 }
 
 // Shows where a waiting boat would lie.
@@ -84,8 +90,27 @@ pub fn Strip.add_outline(edit self, boat: Boat, place: Int) {
 }
 
 pub fn Strip.at_rest(game: Game, berth: Berth) -> Strip {
-  var strip = Strip.new(berth)
+  var strip = Strip.new(berth, game.phase is :night)
   for place, boat in game.raft(berth).boats { strip.add_boat(boat, place) }
+  strip
+}
+
+// Shows a crew walking out from the dock, or a boat sliding out of its raft.
+pub fn Strip.in_motion(berth: Berth, event: Event, beat: Size) -> Strip {
+  var strip = Strip.new(berth, true)
+  walker_row = min(beat * boat_rows, top_row(event.place))
+  for place, boat in event.boats {
+    is_leaving = event.action is :departure and place == event.place
+    is_reached = event.action is :departure or top_row(place) <= walker_row
+    column = if is_leaving { 1 + beat * (beat + 1) / 2 } else { 1 }
+    strip.add_boat(boat, place, column, is_reached and event.woke(boat))
+  }
+
+  if event.action is :crossing {
+    for row in 1..walker_row { strip.frame.put(1, row, ":", lantern) }
+    strip.frame.put(1, walker_row, "☻", lantern)
+  }
+
   strip
 }
 

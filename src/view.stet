@@ -4,6 +4,7 @@ import extra/tui { Run, Style }
 import ./app { App }
 import ./evening_view
 import ./game { Game, Phase }
+import ./night_view
 import ./styles
 import ./words
 
@@ -32,13 +33,28 @@ pub fn show(edit app: App) {
 
 fn screen(edit app: App) {
   heading(app.game)
-  if app.game.phase is :evening { evening_view.show(edit app) }
+  match app.game.phase {
+    :evening => evening_view.show(edit app)
+    :night | :morning => night_view.show(edit app)
+    :over => {}
+  }
+
   ui.label(" {keys(app.game.phase)}  q quit", style: styles.muted)
 }
 
 table keys(phase: Phase) -> Str {
   :evening => "↑↓ boat  ←→ raft  Enter tie up  x send away"
-  else     => ""
+  :night   => "Space skip to morning"
+  :morning => "Enter carry on  ↑↓ scroll"
+  :over    => ""
+}
+
+fn time_of_week(game: Game) -> Text {
+  match game.phase {
+    :evening => "{words.day(game.night)} evening"
+    :night => "{words.day(game.night)} night"
+    :morning | :over => "{words.morning_after(game.night)} morning"
+  }
 }
 
 fn heading(game: Game) {
@@ -47,7 +63,7 @@ fn heading(game: Game) {
   mood = if goodwill <= low_goodwill { styles.bad } else { styles.good }
   ui.styled_text(
     [
-      Run { text: " {words.day(game.night)} evening".pad_end(22), style: styles.strong },
+      Run { text: " {time_of_week(game)}".pad_end(22), style: styles.strong },
       Run { text: "night {game.night + 1} of 7".pad_end(16), style: styles.muted },
       Run { text: "Fees {words.dollars(game.fees)}".pad_end(15) },
       Run { text: "Goodwill {"{goodwill}".pad_start(3)} " },

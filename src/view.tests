@@ -68,3 +68,32 @@ test "a terminal that's too small says so, and takes no moves" {
   player.session.resize(each((79, 24), (80, 23)))
   expect player.press("\r").contains("80 by 24") and player.app.game.queue.size == 4
 }
+
+// Lets the night run until the screen shows this text, and returns that screen.
+fn Player.wait_for(edit self, text: Str) -> Text {
+  for _ in 0..200 {
+    screen = @press("")
+    if screen.contains(text) { return screen }
+    @session.advance(100ms)
+  }
+
+  panic("it never showed {text}")
+}
+
+fn row_of(screen: Str, text: Str) -> Int? { screen.lines().find_where(line => line.contains(text)) }
+
+test "the night plays by itself, and the raft closes up after an inner boat has gone" {
+  var player = playing([boat("Mabel", earliest: 5), boat("Caper", crew: :band, last_night: 1)])
+  expect player.press("\r\r").contains("Monday night")
+  expect player.wait_for("!:Mabel").contains("Caper crossed our deck at 12am")
+  expect row_of(player.wait_for("Mabel left at 5am"), "! Caper") == 4
+
+  morning = player.wait_for("Tuesday morning")
+  expect row_of(morning, "Caper") == 2 and morning.contains("2 complaints (-6).")
+  expect player.press("\r").contains("Tuesday evening")
+}
+
+test "Space skips to the morning, and neither it nor Enter can skip the report" {
+  var player = playing([boat("Wren")])
+  expect player.press("\r\r\r   ").contains("Not one complaint, and thanks from 1 crew (+1).")
+}
