@@ -2,6 +2,7 @@
 import extra/term_ui as ui
 import extra/tui { Run, Style }
 import ./app { App }
+import ./ending_view
 import ./evening_view
 import ./game { Game, Phase }
 import ./night_view
@@ -36,7 +37,7 @@ fn screen(edit app: App) {
   match app.game.phase {
     :evening => evening_view.show(edit app)
     :night | :morning => night_view.show(edit app)
-    :over => {}
+    :over => ending_view.show(edit app)
   }
 
   ui.label(" {keys(app.game.phase)}  q quit", style: styles.muted)
@@ -46,7 +47,7 @@ table keys(phase: Phase) -> Str {
   :evening => "↑↓ boat  ←→ raft  Enter tie up  x send away"
   :night   => "Space skip to morning"
   :morning => "Enter carry on  ↑↓ scroll"
-  :over    => ""
+  :over    => "n new week  r this week again"
 }
 
 fn time_of_week(game: Game) -> Text {

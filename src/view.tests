@@ -97,3 +97,21 @@ test "Space skips to the morning, and neither it nor Enter can skip the report" 
   var player = playing([boat("Wren")])
   expect player.press("\r\r\r   ").contains("Not one complaint, and thanks from 1 crew (+1).")
 }
+
+test "a finished week is scored, and r deals it again" {
+  var player = playing([boat("Wren")])
+  screen = player.press("\r \r".repeat(7))
+  expect screen.contains("names you Deckhand") and screen.contains("thanks from 7 crews")
+  expect screen.lines().any(line => line.words().list().join(" ") == "│ Score 295 │")
+
+  _ = player.press("r")
+  expect player.app.game == App.new(1).game
+}
+
+test "a player who runs out of goodwill is dismissed" {
+  revelers = ["B", "C", "D", "E"].map(name => boat(name, crew: :revelers))
+  var player = playing([boat("A", earliest: 4)] + revelers)
+  screen = player.press("\r\r\r\r\r \r")
+  expect screen.contains("You're dismissed.") and screen.contains("A's departure at 4am on Tuesday")
+  expect player.press("n").contains("Monday evening")
+}

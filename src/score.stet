@@ -1,0 +1,25 @@
+// How a finished week is judged.
+import ./game { Game }
+
+pub const points_per_goodwill = 5
+
+// A simple player who avoids every risk scores about 1,700, and one who weighs it about 2,000.
+pub table Rank | least: Int | title: Str        | remark: Str {
+  deckhand     | 0          | "Deckhand"        | "A restful week, above all for the cash box."
+  dockhand     | 1200       | "Dockhand"        | "The committee has seen worse Augusts."
+  berth_master | 1700       | "Berthing Master" | "Most of them say that they'll be back."
+  master       | 2000       | "Harbormaster"    | "You get a mug with your name on it."
+  legend       | 2300       | "Harbor Legend"   | "Somebody is naming a dinghy after you."
+}
+
+pub fn points(game: Game) -> Int { game.fees + points_per_goodwill * game.goodwill() }
+
+// Returns none if the goodwill ran out, whatever the fees were.
+pub fn rank(points: Int, goodwill: Int) -> Rank? {
+  if goodwill <= 0 { none } else { Rank.all.last_where(rank => rank.least <= points) }
+}
+
+pub fn next_rank(points: Int) -> Rank? { Rank.all.first_where(rank => rank.least > points) }
+
+expect rank(1999, 1) == :berth_master and rank(2000, 1) == :master and rank(9000, 0) is none
+expect next_rank(2000) == :legend and next_rank(2300) is none
