@@ -6,6 +6,13 @@ import ./game { Berth, Entry, Game }
 const quiet_beats = 7
 const noisy_beats = 20
 
+// What covers the harbor, and the key that closes it.
+pub table Page | key: Char {
+  help         | '?'
+  logbook      | 'l'
+  quitting     | 'n'
+}
+
 pub data App {
   seed: Seed,
   game: Game,
@@ -14,12 +21,17 @@ pub data App {
   berth: Berth = :slipway,
   // How far the night's latest event has been animated.
   beat: Size = 0,
+  page: Page? = none,
 }
 
 // It's short enough to pass on to a friend.
 pub fn random_seed() -> Seed { Random.below(100_000) }
 
 pub fn App.new(seed: Seed) -> App { App { seed, game: Game.new(schedule(seed)) } }
+
+pub fn App.has_progress_to_lose(self) -> Bool {
+  @game.phase is not :over and @game != App.new(@seed).game
+}
 
 pub fn App.move_choice(edit self, step: Int) {
   @choice = (@choice + step).floor_mod(@game.waiting().size)

@@ -51,6 +51,8 @@ fn line(margin: Str, text: Str, style: Style) -> Run {
   Run { text: "{margin.pad_start(5)} {text}", style }
 }
 
+pub fn heading(title: Str) -> Run { Run { text: " {title}", style: styles.strong } }
+
 pub fn lines(entry: Entry) -> List<Run> {
   event = entry.event
   time = words.time(event.hour())

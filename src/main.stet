@@ -36,6 +36,7 @@ fn run_on_screen(edit app: App) -> ui.Ending {
 fn main() -> u8 {
   options = cli.read<Options>("rafted") catch e { return cli.report(e) }
   var app = App.new(options.week else random_seed())
+  app.page = :help
   ending = run_on_screen(edit app) catch e {
     return io.report(1, "rafted: can't use the terminal: {e}")
   }

@@ -6,6 +6,7 @@ import ./ending_view
 import ./evening_view
 import ./game { Game, Phase }
 import ./night_view
+import ./pages
 import ./styles
 import ./words
 
@@ -22,25 +23,39 @@ pub fn show(edit app: App) {
   ui.with_size((columns, rows) => {
     if columns < width or rows < height {
       ui.text("The harbor needs a terminal of {width} by {height}. Enlarge it, or press q to quit.")
+      if ui.is_pressed(:char('q')) { ui.quit() }
     } else {
       ui.column(height: :fill, padding: ((columns - width) / 2, (rows - height) / 2), () => {
         screen(edit app)
       })
     }
   })
-
-  if ui.is_pressed(:char('q')) { ui.quit() }
 }
 
 fn screen(edit app: App) {
   heading(app.game)
+  if app.page is some(page) {
+    pages.show(edit app, page)
+    ui.label(" {pages.keys(page)}", style: styles.muted)
+  } else {
+    harbor(edit app)
+  }
+
+  if ui.is_pressed(:char('q')) {
+    if app.has_progress_to_lose() { app.page = :quitting } else { ui.quit() }
+  }
+}
+
+fn harbor(edit app: App) {
   match app.game.phase {
     :evening => evening_view.show(edit app)
     :night | :morning => night_view.show(edit app)
     :over => ending_view.show(edit app)
   }
 
-  ui.label(" {keys(app.game.phase)}  q quit", style: styles.muted)
+  ui.label(" {keys(app.game.phase)}  l logbook  ? help  q quit", style: styles.muted)
+  if ui.is_pressed(:char('l')) { app.page = :logbook }
+  if ui.is_pressed(:char('?')) { app.page = :help }
 }
 
 table keys(phase: Phase) -> Str {

@@ -115,3 +115,49 @@ test "a player who runs out of goodwill is dismissed" {
   expect screen.contains("You're dismissed.") and screen.contains("A's departure at 4am on Tuesday")
   expect player.press("n").contains("Monday evening")
 }
+
+test "the help fits on the screen, and no move is made behind it" {
+  var player = four_boats()
+  screen = player.press("?x")
+  expect screen.contains("The marina is full") and screen.contains("Leaves Saturday")
+  expect not screen.contains("…")
+  expect player.press("\r").contains("Waiting") and player.app.game.queue.size == 4
+}
+
+test "the logbook has every night so far, and pauses this one" {
+  var player = playing([boat("Wren")])
+  expect player.press("l").contains("Nothing has happened yet.")
+
+  screen = player.press("l\r \r\r \r\rl")
+  expect row_of(screen, "Wren leaves") == 2 and row_of(screen, "Tuesday night") == 3
+  for _ in 0..20 {
+    player.session.advance(1s)
+    expect player.press("") == screen
+  }
+}
+
+test "q asks first, once a week is under way" {
+  var player = four_boats()
+  expect player.press("\rq").contains("Give up this week?")
+  expect player.press("ny").contains("Waiting") and not player.session.has_quit()
+  _ = player.press("qy")
+  expect player.session.has_quit()
+}
+
+test "no keys break the game, on a screen of any size" (
+  seed: u8,
+  choices: List<u8>,
+  size: (u8, u8),
+) {
+  var player = Player { app: App.new(seed), session: ui.Session.new((80, 24)) }
+  _ = player.press("")
+  for choice in choices.first_items(100) {
+    events = player.session.active_events()
+    player.session.send_event(events[choice % events.size])
+    player.session.advance(100ms)
+    expect player.press("").contains("Goodwill")
+  }
+
+  player.session.resize((Int(size.0), Int(size.1)))
+  _ = player.press("")
+}

@@ -1,0 +1,62 @@
+// The pages that cover the harbor. The night is paused while one is open.
+import extra/term_ui as ui
+import ./app { App, Page }
+import ./game { Game }
+import ./logbook
+import ./styles
+import ./words
+
+const welcome = """
+  The marina is full, and it's the holiday week. Tie each visitor to the outside of a raft, or send it away. Every boat pays by the night.
+
+  A boat can't lie outside a lighter one, or in water too shallow for it. Three wait at a time, so bring the heavy ones in first.
+
+  Crews come home at bedtime, over every deck between theirs and the dock, and wake whoever is already asleep. A boat that leaves before 8am wakes everyone farther out. Then the raft closes up.
+
+  Each hour of lost sleep costs 1 goodwill, and a crew that's never woken gives you 1 as it leaves. If a morning finds you with none, you're dismissed. Your score is the fees, and 5 for each goodwill that's left.
+  """
+
+const legend = """
+  ┌ Petrel      12t╮  Her name and weight.
+  └ ☾10pm Sat 5-7  ╯  In bed at 10pm. Leaves Saturday, from 5 to 7am.
+  """
+
+pub fn show(edit app: App, page: Page) {
+  match page {
+    :help => help()
+    :logbook => whole_log(app.game)
+    :quitting => ui.panel("Quit", height: :fill, padding: (2, 1), () => {
+      ui.text("Give up this week? It isn't saved, but --week {app.seed} deals the same boats.")
+    })
+  }
+
+  if page is :quitting and ui.is_pressed(:char('y')) { ui.quit() }
+  if ui.is_pressed(:escape) or ui.is_pressed(:enter) or ui.is_pressed(:char(page.key)) {
+    app.page = none
+  }
+}
+
+pub table keys(page: Page) -> Str {
+  :help     => "Enter to the harbor  q quit"
+  :logbook  => "↑↓ scroll  Enter back  q quit"
+  :quitting => "y quit  n keep playing"
+}
+
+fn help() {
+  ui.panel("Rafted for the Night", height: :fill, gap: 1, padding: (2, 1), () => {
+    ui.text(welcome)
+    ui.text(legend, style: styles.risky)
+  })
+}
+
+fn whole_log(game: Game) {
+  lines = game.log.chunks_by(entry => entry.night).flat_map(entries => {
+    [logbook.heading("{words.day(entries[0].night)} night")]
+      + entries.flat_map(entry => logbook.lines(entry))
+  })
+
+  if lines.is_empty() { ui.label(" Nothing has happened yet.", style: styles.muted) }
+  ui.scroll_list("logbook", lines.size, follows_end: true, at => {
+    ui.label(lines[at].text, style: lines[at].style)
+  })
+}
