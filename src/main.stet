@@ -10,10 +10,10 @@ import ./view
 
 // Ties visiting boats side by side through a holiday week.
 data Options {
-  week: Seed?,  // play this week's visitors, and not a random week's
+  week: Seed?,  // the number of the week to play, in place of a random one
 }
 
-Options is cli.Cli { week as "--week NUMBER" }
+Options is cli.Cli { week as "WEEK" }
 
 // How long the program has to finish after a signal such as SIGTERM.
 const time_to_stop = 5s

@@ -36,3 +36,8 @@ test "it says so if there's no terminal" {
   Terminal.attached = false
   expect main() == 1 and Log.lines.any(line => line.contains("can't use the terminal"))
 }
+
+test "a week's number can't be negative, or a word" {
+  Env.arguments = [each("-1", "soon")]
+  expect main() == 2
+}

@@ -26,7 +26,7 @@ pub fn show(edit app: App, page: Page) {
     :help => help()
     :logbook => whole_log(app.game)
     :quitting => ui.panel("Quit", height: :fill, padding: (2, 1), () => {
-      ui.text("Give up this week? It isn't saved, but --week {app.seed} deals the same boats.")
+      ui.text("Give up this week? It isn't saved, but week {app.seed} always has the same boats.")
     })
   }
 

@@ -1,6 +1,4 @@
-// Types into the built program, PROGRAM, on a terminal of its own, and checks what it draws.
-//
-// Keep this to starting, a key or two and quitting. Test whole screens with a ui.Session.
+// Plays a whole week in the built program, PROGRAM, on a terminal of its own.
 import exec
 import net
 import settings
@@ -25,16 +23,24 @@ fn main() {
     input_permit: exec.any_input(),
   }
 
-  // To pass arguments, write "{program} ARG" in place of `program`.
-  :started(child) = exec.start(program, options) else panic("it didn't start")
+  :started(child) = exec.start("{program} 11", options) else panic("it didn't start")
   terminal = Exec.stream(child, :input) else panic("it has no terminal")
   var screen = tui.Pane.new(80, 24, 0)
   wait_for(terminal, edit screen, "Rafted for the Night")
   terminal.add("\r".bytes)
-  wait_for(terminal, edit screen, "and 2 more")
-  terminal.add("x".bytes)
-  wait_for(terminal, edit screen, "and 1 more")
-  terminal.add("qy".bytes)
+  for day in ["Monday", "Tuesday", "Wednesday", "Thursday", "Friday", "Saturday", "Sunday"] {
+    wait_for(terminal, edit screen, "{day} evening")
+
+    // Offer a boat to each raft and send the rest away. Monday night is left to play by itself.
+    terminal.add("1\r2\r3\r4\r{"x".repeat(13)}".bytes)
+    if day != "Monday" { terminal.add(" ".bytes) }
+    wait_for(terminal, edit screen, "Enter carry on")
+    terminal.add("\r".bytes)
+  }
+
+  wait_for(terminal, edit screen, "The committee names you")
+  wait_for(terminal, edit screen, "Week 11")
+  terminal.add("q".bytes)
 
   // Read to the end, since it can't end while the terminal's buffer is full.
   while tasks.limit_waits(10s, () => terminal.next()) is not none {}
