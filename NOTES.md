@@ -17,3 +17,13 @@ SPEC.md is a short brief. These are the readings that the game takes, and the ow
 5. A crew crosses every deck between its own and the dock, and an early departure wakes everyone farther out.
 6. I'm never misled: a boat leaves within the hours that it gave, and a berth costs what the forecast said.
 7. I'm never stuck: a boat that fits is always accepted, and the week can always be played to its end.
+
+## Other rules
+- Boats of equal weight may lie in either order, and a boat may draw exactly the depth that there is.
+- Boats that leave in the same hour go outermost first, so they don't wake each other.
+- A crew complains of every crossing or departure that wakes it, even if another already has that night.
+- Night falls as soon as the evening's last boat is dealt with. Every boat that's tied up then pays for that night.
+- A boat stays for one to three nights, and all have gone by the second Monday. Once it's tied up, it can't be moved.
+- Goodwill has no ceiling, and may dip below zero in the night. It's judged only in the morning, including the last one.
+- A week's visitors, and the hours when they really leave, are fixed by its number before any is placed. Heavy boats and anglers tend to leave early.
+- While the terminal is smaller than 80 by 24, the game is paused, and q quits without asking.
