@@ -1,7 +1,7 @@
 // Puts the night's events, and the guests' complaints, into words.
 import extra/tui { Run, Style }
-import ./boat { Crew, Kind }
-import ./event { Complaint, Event }
+import ./boat { Boat, Crew, Kind }
+import ./event { Action, Complaint, Event }
 import ./game { Entry }
 import ./styles
 import ./words
@@ -25,7 +25,23 @@ table racket(kind: Kind) -> Str {
   :schooner  => "to a rousing shanty"
 }
 
+// True if the text is signed by `guest`, and says whose crossing or departure it's about, and when.
+spec fn blames(text: Str, guest: Boat, action: Action, culprit: Boat) -> Bool {
+  match action {
+    :crossing => text.starts_with(
+      "{guest.name}: \"{culprit.name} crossed our deck at {words.time(culprit.crew.bedtime)}, "
+    )
+    :departure => text.starts_with(
+      "{guest.name}: \"{culprit.name} left at {words.time(culprit.earliest + culprit.delay)}, "
+    )
+  }
+}
+
 fn complaint_text(event: Event, complaint: Complaint) -> Text {
+  require complaint.place < event.boats.size
+
+  claim blames(result, event.boats[complaint.place], event.action, event.boats[event.place])
+
   mover = event.mover()
   time = words.time(event.hour())
   cause = match event.action {
@@ -54,6 +70,12 @@ fn line(margin: Str, text: Str, style: Style) -> Run {
 pub fn heading(title: Str) -> Run { Run { text: " {title}", style: styles.strong } }
 
 pub fn lines(entry: Entry) -> List<Run> {
+  // Under the headline, each complaint has a line of its own.
+  claim result.size == 1 + entry.event.complaints.size
+  claim every at, complaint in entry.event.complaints {
+    result[1 + at].text.ends_with(complaint_text(entry.event, complaint))
+  }
+
   event = entry.event
   time = words.time(event.hour())
   var lines: List<Run> = [

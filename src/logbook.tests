@@ -19,6 +19,57 @@ test "a complaint names the departure that caused it" {
     == ["  6am Mabel leaves without a wave.", "   -2 Wren: \"Mabel left at 6am, diesel thumping!\""]
 }
 
+test "each crew that a crossing woke signs its own complaint, for its own hours" {
+  boats = [
+    samples.boat("Wren"),
+    samples.boat("Bedlam", crew: :revelers),
+    samples.boat("Doris", crew: :old_salts),
+    samples.boat("Caper", crew: :students),
+    samples.boat("Eider"),
+  ]
+
+  expect texts(Event.new(:crossing, boats, 3)) == [
+    " 11pm Caper's crew comes home over 3 decks.",
+    "   -2 Wren: \"Caper crossed our deck at 11pm, shushing loudly!\"",
+    "   -1 Doris: \"Caper crossed our deck at 11pm, shushing loudly!\"",
+  ]
+}
+
+test "each crew that a departure woke signs its own complaint" {
+  boats = [
+    samples.boat("Mabel", :barge),
+    samples.boat("Petrel", :ketch, earliest: 4, delay: 1),
+    samples.boat("Wren"),
+    samples.boat("Eider", :dayboat),
+  ]
+
+  expect texts(Event.new(:departure, boats, 1)) == [
+    "  5am Petrel leaves without a wave.",
+    "   -3 Wren: \"Petrel left at 5am, winches shrieking!\"",
+    "   -3 Eider: \"Petrel left at 5am, winches shrieking!\"",
+  ]
+}
+
+fn leaving(boats: [Boat], gives_thanks: Bool) -> Entry {
+  Entry { night: 0, berth: :slipway, event: Event.new(:departure, boats, 0), gives_thanks }
+}
+
+test "a boat that gives thanks can still be complained of" {
+  entry = leaving([samples.boat("Eider", earliest: 7), samples.boat("Wren")], true)
+  expect lines(entry).map(each => each.text) == [
+    "  7am Eider leaves well rested, with thanks. +1",
+    "   -1 Wren: \"Eider left at 7am, halyards clanging!\"",
+  ]
+}
+
+test "the tally counts complaints, the hours that they cost, and thanks" {
+  boats = ["A", "B", "C", "D"].map(name => samples.boat(name, earliest: 5))
+  expect tally([]) == "Not one complaint."
+  expect tally([leaving(boats[..2], false)]) == "1 complaint (-3)."
+  expect tally([leaving(boats, true), leaving(boats[1..], false), leaving(boats[3..], true)])
+    == "5 complaints (-15), and thanks from 2 crews (+2)."
+}
+
 test "every line fits the screen, beside a scrollbar" (seed: Seed) {
   for evening in schedule(seed) {
     for place in 0..evening.size {
