@@ -1,8 +1,9 @@
 import random
 import ./arrivals { Seed, schedule }
+import ./boat as boats { Crew, WindowStart }
 import ./game { Game }
-import ./players { make_move, random_move }
-import ./samples { boat }
+import ./players { Move, make_move, random_move }
+import ./samples { boat, week_of }
 
 test "a late crew costs something on each night that both boats stay" {
   inner = boat("A", crew: :old_salts, last_night: 3)
@@ -17,6 +18,18 @@ test "an early riser inside costs more or less, by when it really goes" {
 test "it's free to lie alone, or outside a boat that stays longer" {
   expect cost_range([], boat("B", crew: :revelers), 0) == (0, 0)
   expect cost_range([boat("A", last_night: 1, earliest: 4)], boat("B"), 0) == (0, 0)
+}
+
+test "the costs of a long raft add up" {
+  raft = [
+    boat("A", earliest: 4),
+    boat("B", crew: :old_salts, last_night: 1, earliest: 7),
+    boat("C", crew: :revelers, last_night: 2, earliest: 4),
+    boat("D", crew: :students, earliest: 6),
+  ]
+
+  // The crossings cost 3 + 2 * 2 + 0 + 1, and the departures 2-4, 0-1, 0 and 0-2.
+  expect cost_range(raft, boat("E", crew: :band, last_night: 1), 0) == (10, 15)
 }
 
 // All the sleep that was lost between this boat and those inside it.
@@ -52,4 +65,43 @@ test "a berth costs what the forecast said" (seed: Seed, player: u8) {
     // A week that's cut short leaves some boats with their stay unfinished.
     if visitor.last_night <= game.night { expect cost >= least }
   }
+}
+
+type FirstNights = Night where it <= 1
+data Visit { crew: Crew, last_night: FirstNights, earliest: WindowStart }
+
+// Plays out the stay of the outermost boat. Returns none if the player is dismissed before it ends.
+fn played_cost(raft: [Boat], newcomer: Boat) -> Int? {
+  var game = week_of(raft + [newcomer])
+  while game.phase is :evening { make_move(edit game, Move { choice: 0, berth: :pierhead }) }
+  game.finish_night()
+  while game.night < newcomer.last_night {
+    game.leave_morning()
+    if game.phase is :over { return none }
+    game.send_away(0)
+    game.finish_night()
+  }
+
+  real_cost(game, newcomer.name)
+}
+
+test "the range is just what can happen, over every hour that the boats could leave" (
+  visits: [Visit; 5],
+) {
+  size = each(0..5)
+  given = visits[..=size].map(visit => {
+    boat("", crew: visit.crew, last_night: visit.last_night, earliest: visit.earliest)
+  })
+
+  var costs = List<Int>()
+  for delays in 0..3.pow(size + 1) {
+    real = List.filled_by(size + 1, at => {
+      Boat { ..given[at], name: "{at}", delay: delays / 3.pow(at) % 3 }
+    })
+
+    costs.push(played_cost(real[..size], real[size]) else return)
+  }
+
+  (least, most) = cost_range(given[..size], given[size], 0)
+  expect costs.min() == least and costs.max() == most
 }
