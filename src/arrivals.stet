@@ -7,6 +7,13 @@ pub type Seed = Int where 0 <= it
 // The boats that arrive on each evening, in order.
 pub type Schedule = [List<Boat>; 7]
 
+// Every evening has a boat to place, and no boat is due to leave before it has come.
+pub spec fn is_playable(evenings: Schedule) -> Bool {
+  every night in 0..7 {
+    evenings[night].size > 0 and every boat in evenings[night] { boat.last_night >= night }
+  }
+}
+
 // The harbor fills toward Saturday's fireworks.
 const arrivals_per_evening = [5, 7, 8, 9, 11, 13, 8]
 
@@ -82,6 +89,8 @@ fn earliest_departure(edit rng: Rng, kind: Kind, crew: Crew) -> WindowStart {
 }
 
 fn visitor(edit rng: Rng, name: Str, night: Night) -> Boat {
+  claim night <= result.last_night <= night + 2
+
   kind = pick(edit rng, kinds)
   crew = pick(edit rng, if night >= friday { weekend_crews } else { weekday_crews })
   (shallowest, deepest) = drafts(kind)
@@ -97,6 +106,8 @@ fn visitor(edit rng: Rng, name: Str, night: Night) -> Boat {
 }
 
 pub fn schedule(seed: Seed) -> Schedule {
+  claim is_playable(result)
+
   var rng = random.new(seed), names = name_list.split_in(ascii_set(",\n")).list()
   rng.shuffle(edit names)
 

@@ -1,5 +1,5 @@
 // One holiday week in the harbor. This module knows nothing about the screen.
-import ./arrivals { Schedule }
+import ./arrivals { Schedule, is_playable }
 import ./boat { Boat, Depth, Night, final_night }
 import ./event { Action, Event }
 import ./raft { Raft, has_room_for }
@@ -46,8 +46,23 @@ pub type Game {
 }
   // Each raft keeps to the depth of the berth where it lies.
   claim every berth: Berth { @rafts[Int(berth)].depth == berth.depth }
+  claim is_playable(@schedule)
+  // There's a boat to place all evening, and none is left waiting when night falls.
+  claim (@phase is :evening) == (@queue.size > 0)
+  claim every boat in @queue { boat.last_night >= @night }
+  // A crew that's ashore has a boat to come back to, and a deck to cross on the way.
+  claim @phase is :night or @ashore.size == 0
+  claim every spot in @ashore { 0 < spot.place < @rafts[Int(spot.berth)].boats.size }
+  // No boat outstays its last night, so the harbor is empty after Sunday's.
+  claim every berth: Berth {
+    every boat in @rafts[Int(berth)].boats {
+      if @phase is :morning | :over { boat.last_night > @night } else { boat.last_night >= @night }
+    }
+  }
 
 pub fn Game.new(schedule: Schedule) -> Game {
+  proved require is_playable(schedule)
+
   rafts = [
     Raft.new(Berth.slipway.depth),
     Raft.new(Berth.chandlery.depth),
@@ -92,10 +107,8 @@ pub fn Game.send_away(edit self, choice: Size) {
 
 fn Game.leave_queue(edit self, choice: Size) {
   @queue.remove(choice)
-  if @queue.is_empty() { @begin_night() }
-}
+  if not @queue.is_empty() { return }
 
-fn Game.begin_night(edit self) {
   @phase = :night
   @fees += @rafts.sum(raft => raft.boats.sum(boat => boat.kind.fee))
 
@@ -105,6 +118,11 @@ fn Game.begin_night(edit self) {
 }
 
 fn Game.spots(self) -> List<Spot> {
+  claim every spot in result { spot.place < @raft(spot.berth).boats.size }
+  claim every berth: Berth {
+    every place in 0..@raft(berth).boats.size { result.has(Spot { berth, place }) }
+  }
+
   var spots = List<Spot>()
   for berth in Berth.all {
     for place in 0..@raft(berth).boats.size { spots.push(Spot { berth, place }) }
@@ -117,6 +135,12 @@ fn Game.boat_at(self, spot: Spot) -> read Boat { @raft(spot.berth).boats[spot.pl
 
 // Of those that leave in the same hour the outermost goes first, so they don't wake each other.
 fn Game.next_to_leave(self) -> Spot? {
+  claim every berth: Berth {
+    every boat in @raft(berth).boats {
+      if boat.last_night == @night { result is not none }
+    }
+  }
+
   due = @spots().filter(spot => @boat_at(spot).last_night == @night)
   due.min_by(spot => (@boat_at(spot).leaves_at(), -spot.place))
 }
@@ -133,10 +157,19 @@ spec fn accounts_for(entry: Entry, before: Game, after: Game) -> Bool {
   }
 }
 
+// The most crossings and departures that the night can still hold, and one for the dawn.
+spec fn steps_left(game: Game) -> Int {
+  if game.phase is not :night { return 0 }
+  1 + game.ashore.size + game.rafts.sum(raft => raft.boats.size)
+}
+
 // Plays the night's next crossing or departure, or ends the night if there are no more.
 pub fn Game.advance(edit self) {
   require @phase is :night
 
+  claim never panics
+  claim 0 <= steps_left(self) < steps_left(old self)
+  claim @phase is :night | :morning and @night == old @night and @fees == old @fees
   claim if @phase is :night {
     @log.last() is some(entry)
       and @log == old @log + [entry]
@@ -162,14 +195,27 @@ fn Game.record(edit self, action: Action, spot: Spot) {
 }
 
 pub fn Game.finish_night(edit self) {
-  while @phase is :night { @advance() }
+  claim never panics
+  claim terminates
+  claim if old @phase is :night { @phase is :morning } else { self == old self }
+
+  while @phase is :night {
+    decreases steps_left(self)
+
+    @advance()
+  }
 }
 
 // Goes on to the next evening, or ends the week.
 pub fn Game.leave_morning(edit self) {
   require @phase is :morning
 
-  claim @rafts == old @rafts and @log == old @log
+  claim @rafts == old @rafts and @log == old @log and @fees == old @fees
+  claim if old @night == 6 or (old self).goodwill() <= 0 {
+    @phase is :over and @night == old @night
+  } else {
+    @phase is :evening and @night == old @night + 1 and @queue == (old @schedule)[@night]
+  }
 
   if @night == final_night or @goodwill() <= 0 {
     @phase = :over
