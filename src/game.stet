@@ -53,12 +53,22 @@ pub type Game {
   // A crew that's ashore has a boat to come back to, and a deck to cross on the way.
   claim @phase is :night or @ashore.size == 0
   claim every spot in @ashore { 0 < spot.place < @rafts[Int(spot.berth)].boats.size }
+  // Crews come home in order of bedtime.
+  claim every next in 0..@ashore.size {
+    every later in 0..next {
+      bedtime_at(@rafts, @ashore[next]) <= bedtime_at(@rafts, @ashore[later])
+    }
+  }
   // No boat outstays its last night, so the harbor is empty after Sunday's.
   claim every berth: Berth {
     every boat in @rafts[Int(berth)].boats {
       if @phase is :morning | :over { boat.last_night > @night } else { boat.last_night >= @night }
     }
   }
+
+spec fn bedtime_at(rafts: [Raft; 4], spot: Spot) -> Int {
+  rafts[Int(spot.berth)].boats.get(spot.place)?.crew.bedtime else 0
+}
 
 pub fn Game.new(schedule: Schedule) -> Game {
   proved require is_playable(schedule)
@@ -79,6 +89,25 @@ pub fn Game.waiting(self) -> [Boat] { @queue.first_items(max_waiting) }
 
 pub fn Game.goodwill(self) -> Int { starting_goodwill + @log.sum(entry => entry.goodwill()) }
 
+// True if night has fallen just when the last boat was dealt with. Then each boat that's tied up
+// has paid once, and each crew with a deck to cross is due home once.
+spec fn evening_went_on(before: Game, after: Game) -> Bool {
+  after.night == before.night
+    and after.log == before.log
+    and if after.queue.size > 0 {
+      after.fees == before.fees
+    } else {
+      after.phase is :night
+        and after.fees
+          == before.fees + after.rafts.sum(raft => raft.boats.sum(boat => boat.kind.fee))
+        and every berth: Berth {
+          every place in 1..after.raft(berth).boats.size {
+            after.ashore.count_of(Spot { berth, place }) == 1
+          }
+        }
+    }
+}
+
 // Ties one of the waiting boats to the outside of a raft, or fails with the raft's refusal.
 pub fn Game.tie_up(edit self, choice: Size, berth: Berth) {
   require @phase is :evening, choice < @waiting().size
@@ -87,6 +116,7 @@ pub fn Game.tie_up(edit self, choice: Size, berth: Berth) {
   claim if succeeds {
     @raft(berth).boats == (old self).raft(berth).boats + [(old @queue)[choice]]
       and @queue == (old @queue).without(choice)
+      and evening_went_on(old self, self)
   }
 
   claim every other: Berth { other == berth or @raft(other) == (old self).raft(other) }
@@ -100,6 +130,7 @@ pub fn Game.send_away(edit self, choice: Size) {
   require @phase is :evening, choice < @waiting().size
 
   claim @rafts == old @rafts and @queue == (old @queue).without(choice)
+  claim evening_went_on(old self, self)
 
   @sent_away += 1
   @leave_queue(choice)
@@ -118,14 +149,26 @@ fn Game.leave_queue(edit self, choice: Size) {
 }
 
 fn Game.spots(self) -> List<Spot> {
-  claim every spot in result { spot.place < @raft(spot.berth).boats.size }
-  claim every berth: Berth {
-    every place in 0..@raft(berth).boats.size { result.has(Spot { berth, place }) }
+  claim every spot: Spot {
+    result.count_of(spot) == if spot.place < @raft(spot.berth).boats.size { 1 } else { 0 }
   }
 
   var spots = List<Spot>()
-  for berth in Berth.all {
-    for place in 0..@raft(berth).boats.size { spots.push(Spot { berth, place }) }
+  for done, berth in Berth.all {
+    invariant every spot: Spot {
+      spots.count_of(spot)
+        == if Int(spot.berth) < done and spot.place < @raft(spot.berth).boats.size { 1 } else { 0 }
+    }
+
+    spec before = spots
+    for place in 0..@raft(berth).boats.size {
+      invariant every spot: Spot {
+        spots.count_of(spot)
+          == before.count_of(spot) + if spot.berth == berth and spot.place < place { 1 } else { 0 }
+      }
+
+      spots.push(Spot { berth, place })
+    }
   }
 
   spots
@@ -133,15 +176,34 @@ fn Game.spots(self) -> List<Spot> {
 
 fn Game.boat_at(self, spot: Spot) -> read Boat { @raft(spot.berth).boats[spot.place] }
 
+// True if the boat at `spot` is due to leave this morning, and no other is due before it.
+spec fn goes_first(game: Game, spot: Spot) -> Bool {
+  mover = game.raft(spot.berth).boats.get(spot.place) else return false
+  mover.last_night == game.night and every berth: Berth {
+    every place, boat in game.raft(berth).boats {
+      if boat.last_night == game.night {
+        (mover.leaves_at(), -spot.place) <= (boat.leaves_at(), -place)
+      }
+    }
+  }
+}
+
 // Of those that leave in the same hour the outermost goes first, so they don't wake each other.
 fn Game.next_to_leave(self) -> Spot? {
-  claim every berth: Berth {
-    every boat in @raft(berth).boats {
-      if boat.last_night == @night { result is not none }
+  claim if result is some(spot) {
+    goes_first(self, spot)
+  } else {
+    every berth: Berth {
+      every boat in @raft(berth).boats { boat.last_night != @night }
     }
   }
 
-  due = @spots().filter(spot => @boat_at(spot).last_night == @night)
+  spots = @spots()
+  prove every berth: Berth {
+    every place in 0..@raft(berth).boats.size { spots.has(Spot { berth, place }) }
+  }
+
+  due = spots.filter(spot => @boat_at(spot).last_night == @night)
   due.min_by(spot => (@boat_at(spot).leaves_at(), -spot.place))
 }
 
@@ -154,6 +216,22 @@ spec fn accounts_for(entry: Entry, before: Game, after: Game) -> Bool {
     } else {
       after.raft(berth) == before.raft(berth)
     }
+  }
+}
+
+// True if `entry` is what was due next. No boat leaves until every crew is home.
+spec fn is_next(entry: Entry, before: Game, after: Game) -> Bool {
+  spot = Spot { berth: entry.berth, place: entry.event.place }
+  entry.night == before.night and match entry.event.action {
+    :crossing => before.ashore == after.ashore + [spot]
+    :departure => before.ashore.size == 0 and goes_first(before, spot)
+  }
+}
+
+// True if the boat of this name has made no complaint in the log.
+spec fn slept_well(log: [Entry], name: Str) -> Bool {
+  every entry in log {
+    every complaint in entry.event.complaints { entry.event.boats[complaint.place].name != name }
   }
 }
 
@@ -174,8 +252,11 @@ pub fn Game.advance(edit self) {
     @log.last() is some(entry)
       and @log == old @log + [entry]
       and accounts_for(entry, old self, self)
+      and is_next(entry, old self, self)
+      and entry.gives_thanks
+        == (entry.event.action is :departure and slept_well(old @log, entry.event.mover().name))
   } else {
-    @log == old @log and @rafts == old @rafts
+    @log == old @log and @rafts == old @rafts and (old @ashore).size == 0
   }
 
   if @ashore.pop() is some(spot) {
