@@ -4,8 +4,9 @@ import extra/tui { Style }
 import ./app { App }
 import ./boat { Boat }
 import ./chart { Strip }
-import ./forecast
+import ./forecast { lost_between }
 import ./game { Berth, Game, max_waiting }
+import ./raft { has_room_for }
 import ./styles
 import ./words
 
@@ -28,6 +29,8 @@ pub fn show(edit app: App) {
 }
 
 fn berth_column(game: Game, berth: Berth, boat: Boat, is_selected: Bool) {
+  proved require boat.last_night >= game.night
+
   raft = game.raft(berth)
   var strip = Strip.at_rest(game, berth)
   if is_selected and raft.refusal(boat) is none { strip.add_outline(boat, raft.boats.size) }
@@ -44,6 +47,14 @@ fn berth_column(game: Game, berth: Berth, boat: Boat, is_selected: Bool) {
 }
 
 fn verdict(game: Game, berth: Berth, boat: Boat) -> (Text, Style) {
+  proved require boat.last_night >= game.night
+
+  // It's only called quiet if the boat fits, and no crew can lose sleep, whenever the boats leave.
+  claim if result.0 == "all quiet" {
+    has_room_for(game.raft(berth), boat)
+      and every inner in game.raft(berth).boats { lost_between(inner, boat, game.night) == 0 }
+  }
+
   raft = game.raft(berth)
   if raft.refusal(boat) is some(reason) { return (words.short_refusal(reason), styles.bad) }
 

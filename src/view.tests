@@ -1,23 +1,5 @@
-// A Session runs the view with no terminal.
-import ./boat as boats { Boat }
-import ./samples { boat, names, week_of }
-
-const up = "\x1b[A"
-const down = "\x1b[B"
-const right = "\x1b[C"
-const left = "\x1b[D"
-
-data Player { app: App, session: ui.Session }
-
-fn playing(monday: [Boat]) -> Player {
-  Player { app: App { seed: 1, game: week_of(monday) }, session: ui.Session.new((80, 24)) }
-}
-
-// Returns the text on the screen after these keys are typed.
-fn Player.press(edit self, keys: Str) -> Text {
-  @session.send_keys(keys)
-  @session.render((edit provider) => with ui.View = edit provider { show(edit @app) }).text()
-}
+import ./keyboard { Player, down, left, playing, right, up }
+import ./samples { boat, names }
 
 fn four_boats() -> Player { playing(["A", "B", "C", "D"].map(name => boat(name))) }
 
@@ -52,6 +34,33 @@ test "a berth's cost is explained" {
   screen = player.press("\r")
   expect screen.contains("▲ costs 4-6 ▲")
   expect screen.contains("Wren is in bed by 9pm (costs 3) and leaves Tue 5-7am (costs 1-3).")
+}
+
+test "a berth that might cost goodwill isn't called quiet" {
+  var player = playing([boat("Wren", earliest: 7), boat("Caper")])
+  screen = player.press("\r")
+  expect screen.contains("▲ costs 0-1 ▲") and screen.contains("Wren leaves Tue 7-9am (costs 0-1).")
+}
+
+test "each raft has its own verdict, whichever is selected" {
+  var player = playing([
+    boat("Eider", :dayboat),
+    boat("Wren"),
+    boat("Mabel", crew: :revelers),
+    boat("Caper", draft: 15, crew: :students),
+  ])
+
+  expect player.press("2\r3\r4\r1").lines()[12]
+    == "  ▲ too shallow ▲        too heavy            costs 2            all quiet"
+  expect player.press("3").lines()[12]
+    == "    too shallow          too heavy          ▲ costs 2 ▲          all quiet"
+}
+
+test "a boat that no raft can take is offered the way out" {
+  var player = playing(["A", "B", "C", "D", "E", "F"].map(name => boat(name, draft: 30)))
+  screen = player.press("4\r\r\r\r\r")
+  expect screen.contains("More than 5 boats in a raft would block the fairway.")
+  expect screen.contains("No raft can take F tonight. Press x to send the boat on.")
 }
 
 test "the screen doesn't give away when a boat will really leave" {
@@ -149,7 +158,7 @@ test "no keys break the game, on a screen of any size" (
   choices: List<u8>,
   size: (u8, u8),
 ) {
-  var player = Player { app: App.new(seed), session: ui.Session.new((80, 24)) }
+  var player = Player.new(App.new(seed))
   _ = player.press("")
   for choice in choices.first_items(100) {
     events = player.session.active_events()

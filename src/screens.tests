@@ -1,0 +1,131 @@
+// Plays random weeks by key, and reads each screen back against the game. What a screen should say
+// is worked out here, without the views or words.stet, so that a slip in those can't be in both.
+import random
+import ./app { App }
+import ./arrivals { Seed }
+import ./boat { Boat }
+import ./forecast { cost_range }
+import ./game { Berth, Game }
+import ./keyboard { Player, down }
+import ./players { random_move }
+
+const mornings = ["Tue", "Wed", "Thu", "Fri", "Sat", "Sun", "Mon"]
+
+fn clock(hour: Int) -> Text { "{(hour + 11) % 12 + 1}{if hour < 0 { "pm" } else { "am" }}" }
+
+fn meters(tenths: Int) -> Text { "{(F64(tenths) / 10.0).to_fixed(1)}m" }
+
+fn window(boat: Boat) -> Text {
+  "{mornings[boat.last_night]} {boat.earliest}-{boat.earliest + 2}"
+}
+
+fn costs(least: Int, most: Int) -> Text {
+  if least < most { "costs {least}-{most}" } else { "costs {most}" }
+}
+
+// The words in a text, with one space between them.
+fn squeezed(text: Str) -> Text { text.words().list().join(" ") }
+
+// The words on these rows of the screen, leaving out rows that have none.
+fn rows(screen: Str, first: Size, end: Size) -> List<Text> {
+  screen.lines()[first..end].map(line => squeezed(line)).filter(line => not line.is_empty())
+}
+
+// The words in one berth's quarter of a row, without the ripples in its water.
+fn cell(screen: Str, berth: Berth, row: Size) -> Text {
+  var text = ""
+  for column, char in screen.lines()[row].char_list() {
+    if column / 20 == Int(berth) and char != '~' { text.push_char(char) }
+  }
+
+  squeezed(text)
+}
+
+// The words under a raft, and the lines that explain them once it's selected.
+fn judgment(game: Game, berth: Berth, boat: Boat) -> (Text, List<Text>) {
+  raft = game.raft(berth).boats
+  if boat.draft > berth.depth {
+    why = "{boat.name} draws {meters(boat.draft)}, and there's only {meters(berth.depth)} here."
+    return ("too shallow", [why])
+  }
+
+  if raft.size == 5 {
+    return ("full", ["More than 5 boats in a raft would block the fairway."])
+  }
+
+  if raft.last() is some(last) and last.kind.tons < boat.kind.tons {
+    why = "{boat.name} ({boat.kind.tons}t) can't hang outside {last.name} ({last.kind.tons}t)."
+    return ("too heavy", [why])
+  }
+
+  troubles = raft.filter_map(inner => trouble(inner, boat, game))
+  if troubles.is_empty() {
+    return ("all quiet", ["Nobody would lose any sleep with {boat.name} here."])
+  }
+
+  (least, most) = cost_range(raft, boat, game.night)
+  (costs(least, most), troubles)
+}
+
+fn trouble(inner: Boat, boat: Boat, game: Game) -> Text? {
+  (least, most) = cost_range([inner], boat, game.night)
+  if most == 0 { return none }
+
+  nights = min(inner.last_night, boat.last_night) - game.night + 1
+  crossings = nights * max(boat.crew.bedtime - inner.crew.bedtime, 0)
+  sleeps = "is in bed by {clock(inner.crew.bedtime)} (costs {crossings})"
+  leaves = "leaves {window(inner)}am ({costs(least - crossings, most - crossings)})"
+  if crossings == most { return "{inner.name} {sleeps}." }
+  if crossings == 0 { "{inner.name} {leaves}." } else { "{inner.name} {sleeps} and {leaves}." }
+}
+
+fn check_verdicts(screen: Str, app: App) {
+  boat = app.game.queue[app.choice]
+  for berth in Berth.all {
+    (verdict, _) = judgment(app.game, berth, boat)
+    expect cell(screen, berth, 12) == if berth == app.berth { "▲ {verdict} ▲" } else { verdict }
+  }
+
+  var (_, advice) = judgment(app.game, app.berth, boat)
+  if app.game.rafts.all(raft => raft.refusal(boat) is not none) {
+    advice.push("No raft can take {boat.name} tonight. Press x to send the boat on.")
+  }
+
+  expect rows(screen, 19, 23) == advice
+}
+
+fn check_waiting_list(screen: Str, app: App) {
+  var expected: List<Text> = ["Waiting Size Draft Crew Bedtime Leaves Pays"]
+  for choice, boat in app.game.queue.first_items(3) {
+    expected.push(
+      (if choice == app.choice { "► " } else { "" })
+        + "{boat.name} {boat.kind.tons}t {boat.kind.name} {meters(boat.draft)}"
+        + " {boat.crew.name.replace("_", " ")} {clock(boat.crew.bedtime)} {window(boat)}am"
+        + " ${boat.kind.fee} ×{boat.last_night - app.game.night + 1}"
+    )
+  }
+
+  if app.game.queue.size > 3 {
+    expected.push("and {app.game.queue.size - 3} more on the way in")
+  }
+
+  expect rows(screen, 13, 19) == expected
+}
+
+// Makes a random move by key, after a look at any one raft.
+fn play_a_boat(edit player: Player, edit rng: random.Rng) {
+  move = random_move(player.app.game, edit rng)
+  screen = player.press(down.repeat(move?.choice else 0) + "{rng.between(1, 4)}")
+  check_verdicts(screen, player.app)
+  check_waiting_list(screen, player.app)
+
+  _ = player.press(if move is some(made) { "{Int(made.berth) + 1}\r" } else { "x" })
+}
+
+test "every screen of a week tells the truth" (seed: Seed, player_seed: u8) {
+  var player = Player.new(App.new(seed)), rng = random.new(player_seed)
+  while player.app.game.phase is not :over {
+    while player.app.game.phase is :evening { play_a_boat(edit player, edit rng) }
+    _ = player.press(" \r")
+  }
+}
