@@ -4,9 +4,11 @@ import random
 import ./app { App }
 import ./arrivals { Seed }
 import ./boat { Boat }
+import ./event { Event }
 import ./forecast { cost_range }
 import ./game { Berth, Game }
 import ./keyboard { Player, down }
+import ./logbook
 import ./players { random_move }
 
 const mornings = ["Tue", "Wed", "Thu", "Fri", "Sat", "Sun", "Mon"]
@@ -39,6 +41,63 @@ fn cell(screen: Str, berth: Berth, row: Size) -> Text {
   }
 
   squeezed(text)
+}
+
+// The two rows of a boat in the picture, between these marks.
+fn hull(boat: Boat, marks: [Str; 4] = ["", "◣", "", "◤"]) -> List<Text> {
+  [
+    "{marks[0]} {boat.name} {boat.kind.tons}t {marks[1]}",
+    "{marks[2]} ☾{clock(boat.crew.bedtime)} {window(boat)} {marks[3]}",
+  ]
+}
+
+// Expects the berth's sign, these rows outward from it, and then open water.
+fn check_strip(screen: Str, berth: Berth, hulls: [Text]) {
+  expect cell(screen, berth, 1) == "{Int(berth) + 1} {berth.title} {meters(berth.depth)}"
+  for row in 0..10 {
+    expected = hulls.get(row) else ""
+    expect cell(screen, berth, 2 + row).replace(" ", "") == expected.replace(" ", "")
+  }
+}
+
+fn check_picture(screen: Str, app: App) {
+  for berth in Berth.all {
+    raft = app.game.raft(berth)
+    var hulls = raft.boats.flat_map(boat => hull(boat))
+    if berth == app.berth
+        and app.game.queue.get(app.choice) is some(boat)
+        and raft.refusal(boat) is none {
+      hulls.append(hull(boat, ["┌", "╮", "└", "╯"]))
+    }
+
+    check_strip(screen, berth, hulls)
+  }
+}
+
+// A boat has a ! if it complained. A crossing leaves a trail as far as the crew's own boat.
+fn hulls_during(event: Event) -> List<Text> {
+  var hulls = List<Text>()
+  for place, boat in event.boats {
+    alarm = if event.complaints.any(complaint => complaint.place == place) { "!" } else { "" }
+    (upper, lower) = match event.action {
+      :crossing if place < event.place => (":", ":")
+      :crossing if place == event.place => ("☻", "")
+      else => ("", "")
+    }
+
+    hulls.append(hull(boat, ["{alarm}{upper}", "◣", lower, "◤"]))
+  }
+
+  hulls
+}
+
+// Expects the end of tonight's log, on as many of these rows as it needs.
+fn check_log(screen: Str, game: Game, room: Size) {
+  lines =
+    game.log.filter(entry => entry.night == game.night).flat_map(entry => logbook.lines(entry))
+  for row, line in lines.last_items(room) { expect screen.lines()[12 + row].starts_with(line.text) }
+
+  expect rows(screen, 12, 12 + room).size == min(lines.size, room)
 }
 
 // The words under a raft, and the lines that explain them once it's selected.
@@ -116,16 +175,50 @@ fn check_waiting_list(screen: Str, app: App) {
 fn play_a_boat(edit player: Player, edit rng: random.Rng) {
   move = random_move(player.app.game, edit rng)
   screen = player.press(down.repeat(move?.choice else 0) + "{rng.between(1, 4)}")
+  check_picture(screen, player.app)
   check_verdicts(screen, player.app)
   check_waiting_list(screen, player.app)
 
   _ = player.press(if move is some(made) { "{Int(made.berth) + 1}\r" } else { "x" })
 }
 
+// Looks at each event once its crew is aboard, or before its boat has begun to slide out.
+fn watch_the_night(edit player: Player) {
+  check_picture(player.press(""), player.app)
+  player.app.game.advance()
+  while player.app.game.phase is :night {
+    entry = player.app.game.log.last() else panic("nothing happened")
+    player.app.beat = if entry.event.action is :crossing { 5 } else { 0 }
+    screen = player.press("")
+    check_log(screen, player.app.game, 11)
+    for berth in Berth.all {
+      at_rest = player.app.game.raft(berth).boats.flat_map(boat => hull(boat))
+      check_strip(
+        screen,
+        berth,
+        if berth == entry.berth { hulls_during(entry.event) } else { at_rest },
+      )
+    }
+
+    player.app.game.advance()
+  }
+}
+
+fn read_the_morning_report(edit player: Player) {
+  (screen, game) = (player.press(""), player.app.game)
+  check_picture(screen, player.app)
+  check_log(screen, game, 10)
+  expect rows(screen, 22, 23)
+    == [logbook.tally(game.log.filter(entry => entry.night == game.night))]
+
+  _ = player.press("\r")
+}
+
 test "every screen of a week tells the truth" (seed: Seed, player_seed: u8) {
   var player = Player.new(App.new(seed)), rng = random.new(player_seed)
   while player.app.game.phase is not :over {
     while player.app.game.phase is :evening { play_a_boat(edit player, edit rng) }
-    _ = player.press(" \r")
+    watch_the_night(edit player)
+    read_the_morning_report(edit player)
   }
 }

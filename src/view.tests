@@ -9,6 +9,24 @@ test "a waiting boat's size, draft, bedtime, hours and fee are shown" {
     .contains("► Petrel       12t ketch       1.8m   old salts  10pm     Wed 5-7am    $40 ×2")
 }
 
+test "the picture has each raft from the dock outward, and an outline of the waiting boat" {
+  var player = playing([
+    boat("Mabel", :barge, 14, :old_salts, last_night: 1, earliest: 5),
+    boat("Wren", earliest: 6),
+    boat("Sea Biscuit", :schooner, 30, :revelers, last_night: 2, earliest: 8),
+    boat("Doris", :dayboat, crew: :students),
+    boat("Caper", crew: :band, earliest: 4),
+  ])
+
+  expect player.press("\r\r4\r3\r4").lines()[1..6] == [
+    " 1 Slipway 1.4m      2 Chandlery 2.0m    3 Fuel dock 2.5m    4 Pierhead 3.2m",
+    "  Mabel        20t◣               ~       Doris       2t◣     Sea Biscuit   30t◣",
+    "  ☾10pm Wed 5-7   ◤         ~             ☾11pm Tue 9-11◤     ☾1am  Thu 8-10   ◤",
+    "  Wren         5t◣          ~                          ~    ┌ Caper        5t╮",
+    "  ☾9pm  Tue 6-8  ◤                ~       ~                 └ ☾12am Tue 4-6  ╯",
+  ]
+}
+
 test "the arrows and digits choose a boat and a raft, and wrap around" {
   var player = four_boats()
   _ = player.press("{up}{left}\r{down}{right}{right}\r2\r")
