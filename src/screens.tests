@@ -11,14 +11,16 @@ import ./keyboard { Player, down }
 import ./logbook
 import ./players { random_move }
 
-const mornings = ["Tue", "Wed", "Thu", "Fri", "Sat", "Sun", "Mon"]
+const days: List<Text> = [
+  "Monday", "Tuesday", "Wednesday", "Thursday", "Friday", "Saturday", "Sunday", "Monday",
+]
 
 fn clock(hour: Int) -> Text { "{(hour + 11) % 12 + 1}{if hour < 0 { "pm" } else { "am" }}" }
 
 fn meters(tenths: Int) -> Text { "{(F64(tenths) / 10.0).to_fixed(1)}m" }
 
 fn window(boat: Boat) -> Text {
-  "{mornings[boat.last_night]} {boat.earliest}-{boat.earliest + 2}"
+  "{days[boat.last_night + 1].first_bytes(3)} {boat.earliest}-{boat.earliest + 2}"
 }
 
 fn costs(least: Int, most: Int) -> Text {
@@ -41,6 +43,17 @@ fn cell(screen: Str, berth: Berth, row: Size) -> Text {
   }
 
   squeezed(text)
+}
+
+fn check_heading(screen: Str, game: Game) {
+  when = match game.phase {
+    :evening | :night => "{days[game.night]} {game.phase.name}"
+    :morning | :over => "{days[game.night + 1]} morning"
+  }
+
+  cells = List.filled_by(12, at => if game.goodwill() > 5 * at { "█" } else { "░" })
+  expect squeezed(screen.lines()[0])
+    == "{when} night {game.night + 1} of 7 Fees ${game.fees.with_commas()} Goodwill {game.goodwill()} {cells.join("")}"
 }
 
 // The two rows of a boat in the picture, between these marks.
@@ -175,6 +188,7 @@ fn check_waiting_list(screen: Str, app: App) {
 fn play_a_boat(edit player: Player, edit rng: random.Rng) {
   move = random_move(player.app.game, edit rng)
   screen = player.press(down.repeat(move?.choice else 0) + "{rng.between(1, 4)}")
+  check_heading(screen, player.app.game)
   check_picture(screen, player.app)
   check_verdicts(screen, player.app)
   check_waiting_list(screen, player.app)
@@ -190,6 +204,7 @@ fn watch_the_night(edit player: Player) {
     entry = player.app.game.log.last() else panic("nothing happened")
     player.app.beat = if entry.event.action is :crossing { 5 } else { 0 }
     screen = player.press("")
+    check_heading(screen, player.app.game)
     check_log(screen, player.app.game, 11)
     for berth in Berth.all {
       at_rest = player.app.game.raft(berth).boats.flat_map(boat => hull(boat))
@@ -206,12 +221,42 @@ fn watch_the_night(edit player: Player) {
 
 fn read_the_morning_report(edit player: Player) {
   (screen, game) = (player.press(""), player.app.game)
+  check_heading(screen, player.app.game)
   check_picture(screen, player.app)
   check_log(screen, game, 10)
   expect rows(screen, 22, 23)
     == [logbook.tally(game.log.filter(entry => entry.night == game.night))]
 
   _ = player.press("\r")
+}
+
+// The logbook opens at its end, and has a heading for each night when something happened.
+fn read_the_logbook(edit player: Player) {
+  var lines = List<Text>()
+  for night in 0..7 {
+    entries = player.app.game.log.filter(entry => entry.night == night)
+    if not entries.is_empty() { lines.push(" {days[night]} night") }
+    for entry in entries { lines.append(logbook.lines(entry).map(line => line.text)) }
+  }
+
+  screen = player.press("l")
+  for row, line in lines.last_items(22) { expect screen.lines()[1 + row].starts_with(line) }
+  _ = player.press("l")
+}
+
+fn read_the_accounts(edit player: Player) {
+  (screen, game) = (player.press(""), player.app.game)
+  check_heading(screen, game)
+  expect screen.lines()[1].contains(" Week {player.app.seed} ")
+
+  lines = rows(screen.replace("│", ""), 2, 22)
+  goodwill = game.goodwill()
+  expect lines.has("Fees {game.fees.with_commas()}")
+  expect lines.has("Goodwill, {goodwill} × 5 {goodwill * 5}")
+  expect lines.has("Score {(game.fees + goodwill * 5).with_commas()}")
+  expect lines.has(logbook.tally(game.log))
+  expect lines.has("You sent {game.sent_away.with_noun("boat", "boats")} away.")
+  expect (lines[0] == "You're dismissed.") == (goodwill <= 0)
 }
 
 test "every screen of a week tells the truth" (seed: Seed, player_seed: u8) {
@@ -221,4 +266,7 @@ test "every screen of a week tells the truth" (seed: Seed, player_seed: u8) {
     watch_the_night(edit player)
     read_the_morning_report(edit player)
   }
+
+  read_the_logbook(edit player)
+  read_the_accounts(edit player)
 }

@@ -1,3 +1,4 @@
+import ./boat as boats { Crew }
 import ./keyboard { Player, down, left, playing, right, up }
 import ./samples { boat, names }
 
@@ -123,6 +124,35 @@ test "the night plays by itself, and the raft closes up after an inner boat has 
 test "Space skips to the morning, and neither it nor Enter can skip the report" {
   var player = playing([boat("Wren")])
   expect player.press("\r\r\r   ").contains("Not one complaint, and thanks from 1 crew (+1).")
+}
+
+test "the heading has the day, the fees and the goodwill" {
+  var player = playing([
+    boat("Mabel", :barge, earliest: 4),
+    boat("Wren"),
+    boat("Caper", crew: :band),
+    boat("Eider"),
+  ])
+  expect player.press("").lines()[0]
+    == " Monday evening       night 1 of 7    Fees $0        Goodwill  30 ██████░░░░░░"
+  expect player.press("\r\r\rx ").lines()[0]
+    == " Tuesday morning      night 1 of 7    Fees $85       Goodwill  16 ████░░░░░░░░"
+}
+
+test "the committee gives the rank that the score earned, and names the next" {
+  // Three nights of five schooners pay $1,050, and their crews' thanks make 35 goodwill.
+  var player = playing(["A", "B", "C", "D", "E"].map(name => boat(name, :schooner, last_night: 2)))
+  screen = player.press("4\r\r\r\r\r \r" + "x \r".repeat(6))
+  expect screen.contains("The committee names you Dockhand.")
+  expect screen.contains("A score of 1,700 makes a Berthing Master.")
+  expect not screen.contains("still talking")
+}
+
+test "the worst crossing is remembered by its own day, before midnight or after" {
+  (crew, when) = each((Crew.students, "11pm on Monday"), (Crew.band, "12am on Tuesday"))
+  var player = playing([boat("Wren"), boat("Doris", crew: :old_salts), boat("Caper", crew: crew)])
+  screen = player.press("\r\r\r \r" + "x \r".repeat(6))
+  expect screen.contains("They're still talking about Caper's crossing at {when}.")
 }
 
 test "a finished week is scored, and r deals it again" {
