@@ -1,8 +1,26 @@
+import ./samples
+
 fn all_boats(seed: Seed) -> List<Boat> { schedule(seed).flat_map(evening => evening) }
 
 test "a week's number decides its visitors" {
   expect schedule(7) == schedule(7)
   expect schedule(7) != schedule(8)
+}
+
+test "a hundred numbers deal a hundred different weeks" {
+  weeks = List.filled_by(100, seed => all_boats(seed).map(boat => boat.name))
+  expect Set.of(weeks).size == 100
+}
+
+// Players pass a week's number on to their friends, so a change to the deal has to be meant.
+test "week 11 always has the same boats" {
+  boats = all_boats(11)
+  expect boats[0]
+    == samples.boat("Dunlin", :racer, 21, :students, last_night: 0, earliest: 7, delay: 0)
+  expect boats[30]
+    == samples.boat("Pelican", :sloop, 16, :revelers, last_night: 4, earliest: 7, delay: 1)
+  expect boats[60]
+    == samples.boat("Last Call", :catamaran, 12, :family, last_night: 6, earliest: 9, delay: 1)
 }
 
 test "no two boats in a week have the same name" (seed: Seed) {

@@ -2,6 +2,8 @@
 import sockets { FakeSignals }
 import system { FakeEnv, FakeLog, FakeStdin, FakeStdout }
 import unix { FakeTerminal }
+import extra/tui
+import ./keyboard { Player }
 
 with Env = FakeEnv.new(),
   Log = FakeLog.new(),
@@ -40,4 +42,29 @@ test "it says so if there's no terminal" {
 test "a week's number can't be negative, or a word" {
   Env.arguments = [each("-1", "soon")]
   expect main() == 2
+}
+
+// Runs main, closes the help and quits. Returns what was on the terminal just before it ended.
+fn first_evening() -> Text {
+  run_as_written()
+  Stdin.after(1s, "\r")
+  Stdin.after(2s, "q")
+  expect main() == 0
+
+  (drawn, _) = Stdout.out.cut_bytes("\x1b[?1049l")
+  var pane = tui.Pane.new(80, 24, 0)
+  _ = pane.push(drawn)
+  pane.frame(0).text()
+}
+
+test "the week that's played is the one that was asked for" {
+  week = each(0, 7, 11, 12, 99_999, 100_000, Int.max_value())
+  Env.arguments = ["{week}"]
+  expect first_evening() == Player.new(App.new(week)).press("")
+}
+
+test "with no number, the week is drawn at random" {
+  week = each(3, 54_321)
+  Random.below.answer_next(week)
+  expect first_evening() == Player.new(App.new(week)).press("")
 }

@@ -165,6 +165,16 @@ test "a finished week is scored, and r deals it again" {
   expect player.app.game == App.new(1).game
 }
 
+test "r deals the same week again, and n draws another" {
+  (key, week) = each(("r", 42), ("n", 907))
+  var player = Player.new(App.new(42))
+  expect player.press("{"x".repeat(13)} \r".repeat(7)).contains("Week 42")
+
+  if key == "n" { Random.below.answer_next(907) }
+  _ = player.press(key)
+  expect player.app == App.new(week)
+}
+
 test "a player who runs out of goodwill is dismissed" {
   revelers = ["B", "C", "D", "E"].map(name => boat(name, crew: :revelers))
   var player = playing([boat("A", earliest: 4)] + revelers)
