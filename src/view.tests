@@ -97,6 +97,20 @@ test "a terminal that's too small says so, and takes no moves" {
   expect player.press("\r").contains("80 by 24") and player.app.game.queue.size == 4
 }
 
+test "a terminal that's too small pauses the night, and q quits without asking" {
+  var player = playing([boat("Wren")])
+  _ = player.press("\r")
+  player.session.resize((79, 24))
+  for _ in 0..50 {
+    _ = player.press("")
+    player.session.advance(100ms)
+  }
+
+  expect player.app.game.phase is :night and player.app.game.log.is_empty()
+  _ = player.press("q")
+  expect player.session.has_quit()
+}
+
 // Lets the night run until the screen shows this text, and returns that screen.
 fn Player.wait_for(edit self, text: Str) -> Text {
   for _ in 0..200 {
