@@ -34,6 +34,12 @@ test "a boat stays for one to three nights" (seed: Seed) {
   }
 }
 
+test "anglers and heavy boats mean to leave early" (seed: Seed) {
+  for boat in all_boats(seed) {
+    if boat.crew is :anglers or boat.kind.tons >= 12 { expect boat.earliest < 8 }
+  }
+}
+
 test "every kind, crew, window and delay turns up" {
   boats = [1, 2, 3].flat_map(seed => all_boats(seed))
   expect Set.of(boats.map(boat => boat.kind)) == Set.of(Kind.all)

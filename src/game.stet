@@ -120,6 +120,7 @@ pub fn Game.tie_up(edit self, choice: Size, berth: Berth) {
   }
 
   claim every other: Berth { other == berth or @raft(other) == (old self).raft(other) }
+  claim @sent_away == old @sent_away
   claim if fails { self == old self }
 
   @rafts[Int(berth)].tie(@queue[choice])
@@ -130,7 +131,7 @@ pub fn Game.send_away(edit self, choice: Size) {
   require @phase is :evening, choice < @waiting().size
 
   claim @rafts == old @rafts and @queue == (old @queue).without(choice)
-  claim evening_went_on(old self, self)
+  claim @sent_away == old @sent_away + 1 and evening_went_on(old self, self)
 
   @sent_away += 1
   @leave_queue(choice)

@@ -29,6 +29,13 @@ pub spec fn has_room_for(raft: Raft, boat: Boat) -> Bool {
 pub fn Raft.refusal(self, boat: Boat) -> Refusal? {
   claim (result is none) == has_room_for(self, boat)
 
+  // The reason that's given is true.
+  claim if result == :too_shallow { boat.draft > @depth }
+  claim if result == :full { @boats.size >= max_boats }
+  claim if result == :too_heavy {
+    any inner in @boats { inner.kind.tons < boat.kind.tons }
+  }
+
   if boat.draft > @depth { return :too_shallow }
   if @boats.size == max_boats { return :full }
   if @boats.last() is some(outermost) and boat.kind.tons > outermost.kind.tons { return :too_heavy }

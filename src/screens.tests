@@ -6,7 +6,7 @@ import ./arrivals { Seed }
 import ./boat { Boat }
 import ./event { Event }
 import ./forecast { cost_range }
-import ./game { Berth, Game }
+import ./game { Berth, Entry, Game }
 import ./keyboard { Player, down }
 import ./logbook
 import ./players { random_move }
@@ -244,6 +244,12 @@ fn read_the_logbook(edit player: Player) {
   _ = player.press("l")
 }
 
+fn gossip(entry: Entry) -> Text {
+  event = entry.event
+  day = days[entry.night + if event.hour() < 0 { 0 } else { 1 }]
+  "They're still talking about {event.mover().name}'s {event.action.name} at {clock(event.hour())} on {day}."
+}
+
 fn read_the_accounts(edit player: Player) {
   (screen, game) = (player.press(""), player.app.game)
   check_heading(screen, game)
@@ -257,6 +263,11 @@ fn read_the_accounts(edit player: Player) {
   expect lines.has(logbook.tally(game.log))
   expect lines.has("You sent {game.sent_away.with_noun("boat", "boats")} away.")
   expect (lines[0] == "You're dismissed.") == (goodwill <= 0)
+
+  // Of two events that cost the most, either may be remembered. The sentence may wrap.
+  most = game.log.map(entry => entry.event.cost()).max() else 0
+  worst = game.log.filter(entry => entry.event.cost() == most)
+  expect (most > 0) == worst.any(entry => lines.join(" ").ends_with(gossip(entry)))
 }
 
 test "every screen of a week tells the truth" (seed: Seed, player_seed: u8) {

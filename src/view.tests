@@ -1,4 +1,4 @@
-import ./boat as boats { Crew }
+import ./boat as boats { Boat, Crew }
 import ./keyboard { Player, down, left, playing, right, up }
 import ./samples { boat, names }
 
@@ -41,6 +41,11 @@ test "x sends the selected boat away" {
   expect names(player.app.game.queue) == "A C D"
 }
 
+test "the selection goes back to the first boat, so it's never past the last" {
+  var player = playing(["A", "B", "C"].map(name => boat(name)))
+  expect player.press("{up}{each("x", "\r")}").contains("► A")
+}
+
 test "a berth that's refused says why, and Enter does nothing there" {
   var player = playing([boat("Wren"), boat("Mabel", :barge, 15)])
   expect player.press("2\r\r").contains("Mabel (20t) can't hang outside Wren (5t).")
@@ -75,6 +80,13 @@ test "each raft has its own verdict, whichever is selected" {
     == "    too shallow          too heavy          ▲ costs 2 ▲          all quiet"
 }
 
+test "a verdict is green if it's quiet, yellow if it may cost and red if it's refused" {
+  var player = playing([boat("Wren", earliest: 7), boat("Caper", draft: 15)])
+  verdicts = player.look("2\r1").runs()[12].filter(run => not run.text.is_blank())
+  expect verdicts.map(run => "{run.style.color}: {run.text.words().list().join(" ")}")
+    == ["red: ▲ too shallow ▲", "yellow: costs 0-1", "green: all quiet all quiet"]
+}
+
 test "a boat that no raft can take is offered the way out" {
   var player = playing(["A", "B", "C", "D", "E", "F"].map(name => boat(name, draft: 30)))
   screen = player.press("4\r\r\r\r\r")
@@ -89,6 +101,13 @@ test "the screen doesn't give away when a boat will really leave" {
   })
 
   expect screens[0] == screens[1] and screens[1] == screens[2]
+}
+
+test "a larger terminal has the same screen in its middle" {
+  var player = four_boats()
+  usual = player.press("\r").lines().map(line => "{line}")
+  player.session.resize((100, 30))
+  expect player.press("").lines()[3..27].map(line => "{line.trim_prefix(" ".repeat(10))}") == usual
 }
 
 test "a terminal that's too small says so, and takes no moves" {
@@ -133,6 +152,35 @@ test "the night plays by itself, and the raft closes up after an inner boat has 
   morning = player.wait_for("Tuesday morning")
   expect row_of(morning, "Caper") == 2 and morning.contains("2 complaints (-6).")
   expect player.press("\r").contains("Tuesday evening")
+}
+
+// The start of each boat's upper row at the slipway, this far into the night's nth event.
+fn slipway_during(boats: [Boat], events: Size, beat: Size) -> List<Text> {
+  var player = playing(boats)
+  _ = player.press("\r".repeat(boats.size))
+  for _ in 0..events { player.app.game.advance() }
+  player.app.beat = beat
+  screen = player.press("")
+  List.filled_by(boats.size, place => {
+    var start = ""
+    for char in screen.lines()[2 + 2 * place].char_list().first_items(10) {
+      start.push_char(if char == '~' { ' ' } else { char })
+    }
+
+    "{start.trim_end()}"
+  })
+}
+
+test "a crew is shown waking only once the walker has reached its deck" {
+  boats = [boat("A"), boat("B"), boat("C", crew: :band)]
+  expect slipway_during(boats, 2, 0) == ["  A", "  B", "  C"]
+  expect slipway_during(boats, 2, 1) == ["!:A", "  B", "  C"]
+  expect slipway_during(boats, 2, 3) == ["!:A", "!:B", " ☻C"]
+}
+
+test "the boat that slides out is the one that's leaving" {
+  boats = [boat("A"), boat("B", earliest: 5), boat("C")]
+  expect slipway_during(boats, 3, 3) == ["  A", "        B", "! C"]
 }
 
 test "Space skips to the morning, and neither it nor Enter can skip the report" {
@@ -223,6 +271,12 @@ test "q asks first, once a week is under way" {
   expect player.press("ny").contains("Waiting") and not player.session.has_quit()
   _ = player.press("qy")
   expect player.session.has_quit()
+}
+
+test "q asks on any night, and gives the week's number" {
+  var player = Player.new(App.new(42))
+  screen = player.press("{"x".repeat(13)} \r".repeat(each(1..7)) + "q")
+  expect screen.contains("week 42 always has") and not player.session.has_quit()
 }
 
 test "no keys break the game, on a screen of any size" (

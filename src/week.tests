@@ -11,6 +11,7 @@ data Model {
   complaints: List<(Int, Int, Text, Text, Text, Int)> = [],
   thanks: Int = 0,
   fees: Int = 0,
+  sent_away: Int = 0,
 }
 
 fn Model.play_night(edit self, night: Int) {
@@ -77,7 +78,12 @@ test "a week agrees with the model, and comes to an end" (seed: Seed, player: u8
     while not queue.is_empty() {
       move = random_move(game, edit rng)
       boat = queue.remove(move?.choice else 0)
-      if move is some(made) { model.rafts[Int(made.berth)].push(boat) }
+      if move is some(made) {
+        model.rafts[Int(made.berth)].push(boat)
+      } else {
+        model.sent_away += 1
+      }
+
       make_move(edit game, move)
     }
 
@@ -89,6 +95,7 @@ test "a week agrees with the model, and comes to an end" (seed: Seed, player: u8
     expect complaints_in(game).sorted() == model.complaints.sorted()
     expect Berth.all.all(berth => game.raft(berth).boats == model.rafts[Int(berth)])
     expect game.goodwill() == goodwill and game.fees == model.fees
+    expect game.sent_away == model.sent_away
     expect game.log.map(entry => (entry.night, entry.event.hour())).is_sorted()
     expect (game.phase is :over) == (goodwill <= 0 or night == 6)
     if goodwill <= 0 { return }
