@@ -55,6 +55,12 @@ fn verdict(game: Game, berth: Berth, boat: Boat) -> (Text, Style) {
       and every inner in game.raft(berth).boats { lost_between(inner, boat, game.night) == 0 }
   }
 
+  // A boat that fits is quoted the forecast for this raft.
+  claim if has_room_for(game.raft(berth), boat) {
+    (low, high) = forecast.cost_range(game.raft(berth).boats, boat, game.night)
+    result.0 == if high == 0 { "all quiet" } else { "costs {words.range(low, high)}" }
+  }
+
   raft = game.raft(berth)
   if raft.refusal(boat) is some(reason) { return (words.short_refusal(reason), styles.bad) }
 

@@ -1,3 +1,4 @@
+import ./arrivals { schedule }
 import ./boat as boats { Boat, Crew }
 import ./keyboard { Player, down, left, playing, right, up }
 import ./samples { boat, names }
@@ -215,6 +216,15 @@ test "the worst crossing is remembered by its own day, before midnight or after"
   var player = playing([boat("Wren"), boat("Doris", crew: :old_salts), boat("Caper", crew: crew)])
   screen = player.press("\r\r\r \r" + "x \r".repeat(6))
   expect screen.contains("They're still talking about Caper's crossing at {when}.")
+}
+
+test "a crossing later in the week is remembered by that day" {
+  var evenings = schedule(1)
+  evenings[2] = [boat("Wren", last_night: 2), boat("Caper", crew: :students, last_night: 2)]
+  var player = Player.new(App { seed: 1, game: Game.new(evenings) })
+  nobody_stays = "{"x".repeat(13)} \r"
+  screen = player.press(nobody_stays.repeat(2) + "\r\r \r" + nobody_stays.repeat(4))
+  expect screen.contains("Caper's crossing at 11pm on Wednesday.")
 }
 
 test "a finished week is scored, and r deals it again" {

@@ -60,4 +60,5 @@ pub fn clash(clash: Clash, inner: Boat) -> Text? {
 }
 
 expect [time(-3), time(0), time(1), time(11)] == ["9pm", "12am", "1am", "11am"]
+expect range(2, 2) == "2" and range(0, 3) == "0-3"
 expect morning_after(6) == "Monday" and meters(5) == "0.5m" and dollars(1200) == "$1,200"
