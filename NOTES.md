@@ -8,6 +8,7 @@ SPEC.md is a short brief. These are the readings that the game takes, and the ow
 - **Does every crossing bring a complaint?** No, only one over a crew that has gone to bed.
 - **How early is early?** Before 8am, for every crew.
 - **Does a boat that's sent away complain?** No, since a complaint has to name a crossing or a departure. Only its fee is lost.
+- **Should the forecast count lost thanks?** It doesn't. It counts the hours of sleep lost between the boat and those inside it. A crew that's woken also keeps back its 1 of thanks, so the goodwill can end lower than the quote suggests, by 1 for each crew that's woken for the first time.
 
 ## Rules that must always hold
 1. A boat never lies outside a lighter one.
@@ -20,6 +21,7 @@ SPEC.md is a short brief. These are the readings that the game takes, and the ow
 
 ## Other rules
 - Boats of equal weight may lie in either order, and a boat may draw exactly the depth that there is.
+- Both ends of a forecast's range can happen, though a number between them may not.
 - Boats that leave in the same hour go outermost first, so they don't wake each other.
 - A crew complains of every crossing or departure that wakes it, even if another already has that night.
 - Night falls as soon as the evening's last boat is dealt with. Every boat that's tied up then pays for that night.
