@@ -67,6 +67,13 @@ test "a berth that might cost goodwill isn't called quiet" {
   expect screen.contains("▲ costs 0-1 ▲") and screen.contains("Wren leaves Tue 7-9am (costs 0-1).")
 }
 
+test "a boat that adds no trouble doesn't make a noisy raft sound peaceful" {
+  var player = playing([boat("Wren"), boat("Bedlam", crew: :revelers), boat("Eider")])
+  advice = player.press("\r\r")
+  expect player.press("\r ").contains("Wren: \"Bedlam crossed our deck at 1am")
+  expect advice.contains("▲ all quiet ▲") and not advice.contains("Nobody would lose any sleep")
+}
+
 test "each raft has its own verdict, whichever is selected" {
   var player = playing([
     boat("Eider", :dayboat),
