@@ -34,7 +34,7 @@ It needs a UTF-8 terminal of at least 80 by 24, and it saves nothing.
 - Each crew comes home at its bedtime (☾), over every deck between its own and the dock. A crew that's already in bed loses the hours since its own bedtime.
 - A boat leaves at some hour in the window that it gave. If that's before 8am, everyone farther out loses the hours until 8. Then the raft closes up.
 - Each hour lost costs 1 goodwill. A crew that was never woken gives you 1 as it leaves. You start with 30, and you're dismissed if a morning finds you with none.
-- Under each raft is the goodwill that the selected boat would cost there, over its whole stay. That's the sleep lost between it and the boats inside it. It leaves out any thanks that a woken crew would have given.
+- Under each raft is the goodwill that the selected boat would cost there, over its whole stay. That's the sleep lost between it and the boats inside it. It leaves out any thanks that a woken crew would have given, and any trouble that those boats already give each other.
 - Your score is the fees, and 5 for each goodwill that's left. 2,000 makes you Harbormaster.
 
 ## What's proved
@@ -45,12 +45,12 @@ Each proof covers every input, but stops where its entry says.
 - **Complaints.** Every complaint belongs to one crossing or departure, in the raft as it lay at that moment. It comes from a crew that this woke, and is for just the hours that it lost. Every crew that it woke complains, once. Each complaint gets a line of the log, which is signed by that crew and names the boat that woke it, and the crossing or departure with its hour. Spelling that hour, the cost in the margin, and putting the lines on the screen are only tested.
 - **The night.** When night falls, each boat that's tied up pays once. Each crew with a deck to cross comes home once, in order of bedtime. Then the boats leave in order of time, the outermost first in a tie. A boat leaves on the morning that it gave, and its hour is within its window.
 - **Thanks.** A crew gives thanks as it leaves just if no complaint so far bears its boat's name. That no two boats share a name is only tested.
-- **The forecast.** The range holds the sleep that the boat and those inside it will cost each other, whenever they really leave. Each end is the cost at hours that their windows allow, and neither depends on the real hours. A boat that fits is quoted that range, or "all quiet", and it's only called quiet if no sleep can be lost. These proofs go by a formula for what two boats cost each other. That a played week charges what the formula says, and that each verdict stands under its own raft, are only tested.
+- **The forecast.** The range holds the sleep that the boat and those inside it will cost each other, whenever they really leave. Each end is the cost at hours that their windows allow, and neither depends on the real hours. A boat that fits is quoted that range, or "all quiet", and it's only called quiet if it can't wake the boats inside it, or be woken by them. These proofs go by a formula for what two boats cost each other. That a played week charges what the formula says, and that each verdict stands under its own raft, are only tested.
 - **Never stuck.** Every evening has a boat to place, and each one that's dealt with shortens the queue. Every night comes to its morning without a crash. The week ends after Sunday night or on a morning with no goodwill, and no sooner. Adding up the goodwill is only tested.
 
 ## What's only tested
 - **Whole weeks.** Random weeks are compared with a separate hour-by-hour model, for their complaints, fees and goodwill.
-- **That a berth costs what the forecast said.** Besides random weeks, random rafts are played out at every hour that their boats could leave, and the least and the most have to be just the forecast's.
+- **That a berth costs what the forecast said.** Besides random weeks, random rafts are played out at every hour that their boats could leave, and the least and the most have to be just the forecast's. Each line of advice about a berth is held up to real play too.
 - **That the screens tell the truth.** Random weeks are played, and the heading, the picture, the verdicts and their reasons, the waiting list, the log and the final accounts are read back against the game. The animation, the ranks and the verdicts' colors have only examples, and the other colors have no test.
 - **That no screen gives away a boat's real hour.** Two weeks that differ only in those hours have to look the same, colors included, until the morning when the first such boat is due to leave.
 - **That the week's number decides the week,** from the command line and on a replay.

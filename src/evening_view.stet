@@ -49,7 +49,8 @@ fn berth_column(game: Game, berth: Berth, boat: Boat, is_selected: Bool) {
 fn verdict(game: Game, berth: Berth, boat: Boat) -> (Text, Style) {
   proved require boat.last_night >= game.night
 
-  // It's only called quiet if the boat fits, and no crew can lose sleep, whenever the boats leave.
+  // It's only called quiet if the boat fits, and no sleep can be lost between it and the boats
+  // inside it, whenever they leave. Those may still wake each other.
   claim if result.0 == "all quiet" {
     has_room_for(game.raft(berth), boat)
       and every inner in game.raft(berth).boats { lost_between(inner, boat, game.night) == 0 }
@@ -123,6 +124,9 @@ fn advice(game: Game, berth: Berth, boat: Boat) {
     raft.boats.filter_map(inner => words.clash(forecast.clash(inner, boat, game.night), inner))
   for trouble in troubles { ui.label(trouble, style: styles.risky) }
   if troubles.is_empty() {
-    ui.label("Nobody would lose any sleep with {boat.name} here.", style: styles.good)
+    ui.label(
+      "{boat.name} wouldn't wake anyone who's here now, or be woken by them.",
+      style: styles.good,
+    )
   }
 }

@@ -132,7 +132,7 @@ fn judgment(game: Game, berth: Berth, boat: Boat) -> (Text, List<Text>) {
 
   troubles = raft.filter_map(inner => trouble(inner, boat, game))
   if troubles.is_empty() {
-    return ("all quiet", ["Nobody would lose any sleep with {boat.name} here."])
+    return ("all quiet", ["{boat.name} wouldn't wake anyone who's here now, or be woken by them."])
   }
 
   (least, most) = cost_range(raft, boat, game.night)

@@ -70,6 +70,7 @@ test "a berth that might cost goodwill isn't called quiet" {
 test "a boat that adds no trouble doesn't make a noisy raft sound peaceful" {
   var player = playing([boat("Wren"), boat("Bedlam", crew: :revelers), boat("Eider")])
   advice = player.press("\r\r")
+  expect advice.contains("Eider wouldn't wake anyone who's here now, or be woken by them.")
   expect player.press("\r ").contains("Wren: \"Bedlam crossed our deck at 1am")
   expect advice.contains("▲ all quiet ▲") and not advice.contains("Nobody would lose any sleep")
 }
