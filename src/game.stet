@@ -276,12 +276,37 @@ fn Game.record(edit self, action: Action, spot: Spot) {
   @log.push(Entry { night: @night, berth: spot.berth, event, gives_thanks })
 }
 
+// The boats in a raft that aren't due to leave this morning.
+spec fn staying(game: Game, berth: Berth) -> [Boat] {
+  game.raft(berth).boats.filter(boat => boat.last_night != game.night)
+}
+
+// The events that the log has, and the most that it can still gain from the boats in the harbor.
+spec fn events_in_all(game: Game) -> Int {
+  game.log.size + game.ashore.size + game.rafts.sum(raft => raft.boats.size)
+}
+
+// Plays the rest of the night at once, for a player who skips it.
 pub fn Game.finish_night(edit self) {
   claim never panics
   claim terminates
   claim if old @phase is :night { @phase is :morning } else { self == old self }
+  claim @night == old @night and @fees == old @fees
+
+  // No complaint is taken back, and the log gains an entry for each crew that was still ashore and
+  // each boat that leaves.
+  claim @log.starts_with(old @log) and events_in_all(self) == events_in_all(old self)
+
+  // Whoever isn't due to leave is still there in the morning, in the same order.
+  claim if old @phase is :night {
+    every berth: Berth { @raft(berth).boats == staying(old self, berth) }
+  }
 
   while @phase is :night {
+    invariant @night == old @night and @fees == old @fees
+    invariant @log.starts_with(old @log)
+    invariant events_in_all(self) == events_in_all(old self)
+    invariant every berth: Berth { staying(self, berth) == staying(old self, berth) }
     decreases steps_left(self)
 
     @advance()
