@@ -36,6 +36,12 @@ test "the arrows and digits choose a boat and a raft, and wrap around" {
   expect names(player.app.game.raft(:chandlery).boats) == "B A"
 }
 
+test "Enter and Space both tie the boat up" {
+  var player = four_boats()
+  _ = player.press(each("\r", " "))
+  expect names(player.app.game.raft(:slipway).boats) == "A"
+}
+
 test "x sends the selected boat away" {
   var player = four_boats()
   _ = player.press("{down}x")
@@ -281,6 +287,26 @@ test "the logbook has every night so far, and pauses this one" {
     player.session.advance(1s)
     expect player.press("") == screen
   }
+}
+
+test "the arrows reach the start of a long log and its end, in the morning and in the logbook" {
+  revelers = ["B", "C", "D", "E"].map(name => boat(name, crew: :revelers, earliest: 5))
+  others = [boat("F"), boat("G", crew: :band), boat("H", crew: :revelers)]
+  var player = playing([boat("A", earliest: 4)] + revelers + others)
+  (first, last) = ("G's crew comes home", "F leaves")
+  _ = player.press("\r\r\r\r\r2\r\r\r " + each("", "l"))
+
+  top = player.press(up.repeat(30))
+  expect top.contains(first) and not top.contains(last)
+  bottom = player.press(down.repeat(30))
+  expect bottom.contains(last) and not bottom.contains(first)
+}
+
+test "Esc and Enter close any page, and make no move" {
+  var player = four_boats()
+  harbor = player.press("\r")
+  expect player.press(each("?", "l", "q")) != harbor
+  expect player.press(each("\x1b", "\r")) == harbor and not player.session.has_quit()
 }
 
 test "q asks first, once a week is under way" {
