@@ -8,7 +8,10 @@ SPEC.md is a short brief. These are the readings that the game takes, and the ow
 - **Does every crossing bring a complaint?** No, only one over a crew that has gone to bed.
 - **How early is early?** Before 8am, for every crew.
 - **Does a boat that's sent away complain?** No, since a complaint has to name a crossing or a departure. Only its fee is lost.
-- **Should the forecast count lost thanks?** It doesn't. It counts the hours of sleep lost between the boat and those inside it. A crew that's woken also keeps back its 1 of thanks, so the goodwill can end lower than the quote suggests, by 1 for each crew that's woken for the first time.
+- **Should the forecast count lost thanks?** It doesn't. It counts the hours of sleep lost between the boat and those inside it. A crew that's woken also keeps back its 1 of thanks, so the goodwill can end lower than the quote suggests, by 1 for each crew that's woken for the first time. That can double it: old salts outside four families are quoted "costs 4", and leave 8 less goodwill than on a quiet raft. The quote could show the thanks at stake as well, but those depend on boats that haven't been placed yet.
+- **Can a crew lose sleep that it wouldn't have had?** Yes. An early departure always costs the hours until 8. So a crew that's woken at 4am loses 4, even if it leaves at 5. One that's woken at 4, 5, 6 and 7 loses 10. The loss could stop at the crew's own departure, or count each hour once. Either makes the game easier, and changes the forecast.
+- **Should q ask first when the terminal is too small?** It doesn't, since the question may not fit. The week is then lost, and a random week's number with it. It could ask in the same few words as the notice.
+- **Should a second Enter tie a boat up?** It does. Enter closes a page and the morning's report, and also ties up, so pressing it twice places the evening's first boat for good. Another key to carry on, or an undo until night falls, would prevent that.
 
 ## Rules that must always hold
 1. A boat never lies outside a lighter one.
@@ -16,7 +19,7 @@ SPEC.md is a short brief. These are the readings that the game takes, and the ow
 3. When a boat leaves, the others close up in the same order, and no other boat moves or goes missing.
 4. Every complaint names the crossing or departure that caused it, and comes from a crew that it really woke.
 5. A crew crosses every deck between its own and the dock, and an early departure wakes everyone farther out.
-6. I'm never misled: a boat leaves within the hours that it gave, and a berth costs what the forecast said.
+6. I'm never misled: a boat leaves within the hours that it gave, a berth costs the sleep that the forecast said, and the advice about it comes true.
 7. I'm never stuck: a boat that fits is always accepted, and the week can always be played to its end.
 
 ## Other rules
@@ -28,4 +31,4 @@ SPEC.md is a short brief. These are the readings that the game takes, and the ow
 - A boat stays for one to three nights, and all have gone by the second Monday. Once it's tied up, it can't be moved.
 - Goodwill has no ceiling, and may dip below zero in the night. It's judged only in the morning, including the last one.
 - A week's visitors, and the hours when they really leave, are fixed by its number before any is placed. Heavy boats and anglers tend to leave early.
-- While the terminal is smaller than 80 by 24, the game is paused, and q quits without asking.
+- While the terminal is smaller than 80 by 24, the game is paused.

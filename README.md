@@ -38,12 +38,12 @@ It needs a UTF-8 terminal of at least 80 by 24, and it saves nothing.
 - Your score is the fees, and 5 for each goodwill that's left. 2,000 makes you Harbormaster.
 
 ## What's proved
-Each proof covers every input, but stops where its entry says.
+Each proof covers every input, but stops where its entry says. That a key makes the move that you chose, and that the night's clock keeps running, are only tested.
 
 - **Rafts.** No boat ever lies outside a lighter one, or in water too shallow for it. A boat that fits a raft is always accepted there, on the outside. A refusal changes nothing, and its reason (too shallow, full or too heavy) is true.
 - **Closing up.** When a boat leaves, the others close up in the same order. No other boat moves or goes missing, by day or night. Drawing them is only tested.
-- **Complaints.** Every complaint belongs to one crossing or departure, in the raft as it lay at that moment. It comes from a crew that this woke, and is for just the hours that it lost. Every crew that it woke complains, once. Each complaint gets a line of the log, which is signed by that crew and names the boat that woke it, and the crossing or departure with its hour. Spelling that hour, the cost in the margin, and putting the lines on the screen are only tested.
-- **The night.** When night falls, each boat that's tied up pays once. Each crew with a deck to cross comes home once, in order of bedtime. Then the boats leave in order of time, the outermost first in a tie. A boat leaves on the morning that it gave, and its hour is within its window.
+- **Complaints.** Every complaint belongs to one crossing or departure, in the raft as it lay at that moment. It comes from a crew that this woke, and is for just the hours that the rules above give. Every crew that it woke complains, once. Each complaint gets a line of the log, which is signed by that crew and names the boat that woke it, and the crossing or departure with its hour. Spelling that hour, the cost in the margin, and putting the lines on the screen are only tested.
+- **The night.** When night falls, each boat that's tied up pays once. Each crew with a deck to cross comes home once, in order of bedtime. Then the boats leave in order of time, the outermost first in a tie. A boat leaves on the morning that it gave, and its hour is within its window. Skipping the night loses no boat, fee or entry of the log. That it gives the very same night as watching is only tested.
 - **Thanks.** A crew gives thanks as it leaves just if no complaint so far bears its boat's name. That no two boats share a name is only tested.
 - **The forecast.** The range holds the sleep that the boat and those inside it will cost each other, whenever they really leave. Each end is the cost at hours that their windows allow, and neither depends on the real hours. A boat that fits is quoted that range, or "all quiet", and it's only called quiet if it can't wake the boats inside it, or be woken by them. These proofs go by a formula for what two boats cost each other. That a played week charges what the formula says, and that each verdict stands under its own raft, are only tested.
 - **Never stuck.** Every evening has a boat to place, and each one that's dealt with shortens the queue. Every night comes to its morning without a crash. The week ends after Sunday night or on a morning with no goodwill, and no sooner. Adding up the goodwill is only tested.
@@ -53,6 +53,7 @@ Each proof covers every input, but stops where its entry says.
 - **That a berth costs what the forecast said.** Besides random weeks, random rafts are played out at every hour that their boats could leave, and the least and the most have to be just the forecast's. Each line of advice about a berth is held up to real play too.
 - **That the screens tell the truth.** Random weeks are played, and the heading, the picture, the verdicts and their reasons, the waiting list, the log and the final accounts are read back against the game. The animation, the ranks and the verdicts' colors have only examples, and the other colors have no test.
 - **That no screen gives away a boat's real hour.** Two weeks that differ only in those hours have to look the same, colors included, until the morning when the first such boat is due to leave.
+- **That a night is the same watched or skipped,** at any point in it, and that no event goes by unseen while you watch.
 - **That the week's number decides the week,** from the command line and on a replay.
 - The keys, the arrivals and the game's balance. A script also plays a whole week in the built program.
 
