@@ -3,13 +3,7 @@
 ## Open questions
 SPEC.md is a short brief. These are the readings that the game takes, and the owner may want others.
 
-- **Can a boat be slipped into the middle of a raft?** No. An arrival ties to the outside. To make up for that, up to three boats wait at once, and the player takes them in any order.
-- **Does the depth change along a raft, or with the tide?** No. Each raft has one depth, which is its depth at low water. Otherwise closing up could put a boat aground.
-- **Does every crossing bring a complaint?** No, only one over a crew that has gone to bed.
-- **How early is early?** Before 8am, for every crew.
-- **Does a boat that's sent away complain?** No, since a complaint has to name a crossing or a departure. Only its fee is lost.
 - **Should the forecast count lost thanks?** It doesn't. It counts the hours of sleep lost between the boat and those inside it. A crew that's woken also keeps back its 1 of thanks, so the goodwill can end lower than the quote suggests, by 1 for each crew that's woken for the first time. That can double it: old salts outside four families are quoted "costs 4", and leave 8 less goodwill than on a quiet raft. The quote could show the thanks at stake as well, but those depend on boats that haven't been placed yet.
-- **Can a crew lose sleep that it wouldn't have had?** Yes. An early departure always costs the hours until 8. So a crew that's woken at 4am loses 4, even if it leaves at 5. One that's woken at 4, 5, 6 and 7 loses 10. The loss could stop at the crew's own departure, or count each hour once. Either makes the game easier, and changes the forecast.
 - **Should q ask first when the terminal is too small?** It doesn't, since the question may not fit. The week is then lost, and a random week's number with it. It could ask in the same few words as the notice.
 - **Should a second Enter tie a boat up?** It does. Enter closes a page and the morning's report, and also ties up, so pressing it twice places the evening's first boat for good. Another key to carry on, or an undo until night falls, would prevent that.
 
@@ -23,6 +17,12 @@ SPEC.md is a short brief. These are the readings that the game takes, and the ow
 7. I'm never stuck: a boat that fits is always accepted, and the week can always be played to its end.
 
 ## Other rules
+- An arrival ties to the outside of a raft, never into the middle. Up to three boats wait at once, and the player takes them in any order.
+- Each raft has one depth, which doesn't change along it or with the tide.
+- Only a crew that has gone to bed complains of a crossing.
+- Early means before 8am, for every crew.
+- A boat that's sent away doesn't complain. Only its fee is lost.
+- Every early departure costs each crew that it wakes the hours until 8, even a crew that leaves sooner or was woken before.
 - Boats of equal weight may lie in either order, and a boat may draw exactly the depth that there is.
 - Both ends of a forecast's range can happen, though a number between them may not.
 - Boats that leave in the same hour go outermost first, so they don't wake each other.
