@@ -24,9 +24,10 @@ It needs a UTF-8 terminal of at least 80 by 24, and it saves nothing.
 |-|-|
 | ↑ ↓ | Chooses one of the waiting boats, or scrolls the log |
 | ← → or 1 to 4 | Chooses a raft |
-| Enter or Space | Ties the boat to the outside of that raft |
+| Space | Ties the boat to the outside of that raft |
 | x | Sends the boat away |
-| Space, at night | Skips to the morning, where Enter carries on |
+| Space, at night | Skips to the morning |
+| Enter | Closes a page, or carries on from the morning. It never places a boat |
 | l, ?, q | Logbook, help, quit |
 
 ## How to play

@@ -24,7 +24,8 @@ pub fn show(edit app: App) {
     if ui.is_pressed(:char(Char(u8('1' + Int(berth))))) { app.berth = berth }
   }
 
-  if ui.is_pressed(:enter) or ui.is_pressed(:char(' ')) { app.tie_up() }
+  // These moves are for good, so they can't share a key with closing a page or a report.
+  if ui.is_pressed(:char(' ')) { app.tie_up() }
   if ui.is_pressed(:char('x')) { app.send_away() }
 }
 

@@ -44,12 +44,12 @@ test "every line of advice comes true" (visits: [Visit; 5]) {
   })
 
   var player = playing(raft)
-  screen = player.press("\r".repeat(size))
+  screen = player.press(" ".repeat(size))
   lines = screen.lines()[19..23].map(line => "{line.trim()}").filter(line => not line.is_empty())
   expect not lines.is_empty()
 
   // Play both nights, unless the first one ends the week.
-  _ = player.press("\r \rx ")
+  _ = player.press("  \rx ")
   names = raft.map(each => each.name)
   for line in lines {
     (least, most) = quoted(line)

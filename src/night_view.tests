@@ -49,7 +49,7 @@ test "a night is the same whether it's watched, skipped, or skipped partway" (
 test "every night of the week plays by itself" {
   var player = playing([boat("Wren")])
   for night in 0..7 {
-    _ = player.press("\r")
+    _ = player.press(" ")
     for _ in 0..20 {
       player.session.advance(beat_time)
       _ = player.press("")

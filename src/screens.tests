@@ -193,7 +193,7 @@ fn play_a_boat(edit player: Player, edit rng: random.Rng) {
   check_verdicts(screen, player.app)
   check_waiting_list(screen, player.app)
 
-  _ = player.press(if move is some(made) { "{Int(made.berth) + 1}\r" } else { "x" })
+  _ = player.press(if move is some(made) { "{Int(made.berth) + 1} " } else { "x" })
 }
 
 // Looks at each event once its crew is aboard, or before its boat has begun to slide out.

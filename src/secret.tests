@@ -38,7 +38,7 @@ test "two weeks look the same until a boat leaves whose hour differs" (
       press_on_both(
         edit one,
         edit other,
-        if move is some(made) { "{Int(made.berth) + 1}\r" } else { "x" },
+        if move is some(made) { "{Int(made.berth) + 1} " } else { "x" },
       )
     }
 

@@ -59,7 +59,7 @@ fn harbor(edit app: App) {
 }
 
 table keys(phase: Phase) -> Str {
-  :evening => "↑↓ boat  ←→ raft  Enter tie up  x send away"
+  :evening => "↑↓ boat  ←→ raft  Space tie up  x send away"
   :night   => "Space skip to morning"
   :morning => "Enter carry on  ↑↓ scroll"
   :over    => "n new week  r this week again"

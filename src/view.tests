@@ -20,7 +20,7 @@ test "the picture has each raft from the dock outward, and an outline of the wai
     boat("Caper", crew: :band, earliest: 4),
   ])
 
-  expect player.press("\r\r4\r3\r4").lines()[1..6] == [
+  expect player.press("  4 3 4").lines()[1..6] == [
     " 1 Slipway 1.4m      2 Chandlery 2.0m    3 Fuel dock 2.5m    4 Pierhead 3.2m",
     "  Mabel        20t◣               ~       Doris       2t◣     Sea Biscuit   30t◣",
     "  ☾10pm Wed 5-7   ◤         ~             ☾11pm Tue 9-11◤     ☾1am  Thu 8-10   ◤",
@@ -31,15 +31,19 @@ test "the picture has each raft from the dock outward, and an outline of the wai
 
 test "the arrows and digits choose a boat and a raft, and wrap around" {
   var player = four_boats()
-  _ = player.press("{up}{left}\r{down}{right}{right}\r2\r")
+  _ = player.press("{up}{left} {down}{right}{right} 2 ")
   expect names(player.app.game.raft(:pierhead).boats) == "C"
   expect names(player.app.game.raft(:chandlery).boats) == "B A"
 }
 
-test "Enter and Space both tie the boat up" {
-  var player = four_boats()
-  _ = player.press(each("\r", " "))
-  expect names(player.app.game.raft(:slipway).boats) == "A"
+test "Space ties the boat up, as the line of keys says, and Enter does nothing" {
+  var player = Player.new(App.new(53))
+  screen = player.press("")
+  expect screen.lines()[23].contains("Space tie up") and not screen.contains("Enter")
+  expect player.press("\r") == screen and player.app == App.new(53)
+
+  _ = player.press(" ")
+  expect names(player.app.game.raft(:slipway).boats) == "Yonder"
 }
 
 test "x sends the selected boat away" {
@@ -50,34 +54,34 @@ test "x sends the selected boat away" {
 
 test "the selection goes back to the first boat, so it's never past the last" {
   var player = playing(["A", "B", "C"].map(name => boat(name)))
-  expect player.press("{up}{each("x", "\r")}").contains("► A")
+  expect player.press("{up}{each("x", " ")}").contains("► A")
 }
 
-test "a berth that's refused says why, and Enter does nothing there" {
+test "a berth that's refused says why, and Space does nothing there" {
   var player = playing([boat("Wren"), boat("Mabel", :barge, 15)])
-  expect player.press("2\r\r").contains("Mabel (20t) can't hang outside Wren (5t).")
-  expect player.press("1\r").contains("Mabel draws 1.5m, and there's only 1.4m here.")
+  expect player.press("2  ").contains("Mabel (20t) can't hang outside Wren (5t).")
+  expect player.press("1 ").contains("Mabel draws 1.5m, and there's only 1.4m here.")
   expect names(player.app.game.queue) == "Mabel"
 }
 
 test "a berth's cost is explained" {
   var player = playing([boat("Wren", earliest: 5), boat("Caper", crew: :band)])
-  screen = player.press("\r")
+  screen = player.press(" ")
   expect screen.contains("▲ costs 4-6 ▲")
   expect screen.contains("Wren is in bed by 9pm (costs 3) and leaves Tue 5-7am (costs 1-3).")
 }
 
 test "a berth that might cost goodwill isn't called quiet" {
   var player = playing([boat("Wren", earliest: 7), boat("Caper")])
-  screen = player.press("\r")
+  screen = player.press(" ")
   expect screen.contains("▲ costs 0-1 ▲") and screen.contains("Wren leaves Tue 7-9am (costs 0-1).")
 }
 
 test "a boat that adds no trouble doesn't make a noisy raft sound peaceful" {
   var player = playing([boat("Wren"), boat("Bedlam", crew: :revelers), boat("Eider")])
-  advice = player.press("\r\r")
+  advice = player.press("  ")
   expect advice.contains("Eider wouldn't wake anyone who's here now, or be woken by them.")
-  expect player.press("\r ").contains("Wren: \"Bedlam crossed our deck at 1am")
+  expect player.press("  ").contains("Wren: \"Bedlam crossed our deck at 1am")
   expect advice.contains("▲ all quiet ▲") and not advice.contains("Nobody would lose any sleep")
 }
 
@@ -89,7 +93,7 @@ test "each raft has its own verdict, whichever is selected" {
     boat("Caper", draft: 15, crew: :students),
   ])
 
-  expect player.press("2\r3\r4\r1").lines()[12]
+  expect player.press("2 3 4 1").lines()[12]
     == "  ▲ too shallow ▲        too heavy            costs 2            all quiet"
   expect player.press("3").lines()[12]
     == "    too shallow          too heavy          ▲ costs 2 ▲          all quiet"
@@ -97,14 +101,14 @@ test "each raft has its own verdict, whichever is selected" {
 
 test "a verdict is green if it's quiet, yellow if it may cost and red if it's refused" {
   var player = playing([boat("Wren", earliest: 7), boat("Caper", draft: 15)])
-  verdicts = player.look("2\r1").runs()[12].filter(run => not run.text.is_blank())
+  verdicts = player.look("2 1").runs()[12].filter(run => not run.text.is_blank())
   expect verdicts.map(run => "{run.style.color}: {run.text.words().list().join(" ")}")
     == ["red: ▲ too shallow ▲", "yellow: costs 0-1", "green: all quiet all quiet"]
 }
 
 test "a boat that no raft can take is offered the way out" {
   var player = playing(["A", "B", "C", "D", "E", "F"].map(name => boat(name, draft: 30)))
-  screen = player.press("4\r\r\r\r\r")
+  screen = player.press("4     ")
   expect screen.contains("More than 5 boats in a raft would block the fairway.")
   expect screen.contains("No raft can take F tonight. Press x to send the boat on.")
 }
@@ -112,7 +116,7 @@ test "a boat that no raft can take is offered the way out" {
 test "the screen doesn't give away when a boat will really leave" {
   screens = [0, 1, 2].map(delay => {
     var player = playing(["A", "B"].map(name => boat(name, earliest: 5, delay: delay)))
-    player.press("\r")
+    player.press(" ")
   })
 
   expect screens[0] == screens[1] and screens[1] == screens[2]
@@ -120,7 +124,7 @@ test "the screen doesn't give away when a boat will really leave" {
 
 test "a larger terminal has the same screen in its middle" {
   var player = four_boats()
-  usual = player.press("\r").lines().map(line => "{line}")
+  usual = player.press(" ").lines().map(line => "{line}")
   player.session.resize((100, 30))
   expect player.press("").lines()[3..27].map(line => "{line.trim_prefix(" ".repeat(10))}") == usual
 }
@@ -128,12 +132,12 @@ test "a larger terminal has the same screen in its middle" {
 test "a terminal that's too small says so, and takes no moves" {
   var player = four_boats()
   player.session.resize(each((79, 24), (80, 23)))
-  expect player.press("\r").contains("80 by 24") and player.app.game.queue.size == 4
+  expect player.press(" ").contains("80 by 24") and player.app.game.queue.size == 4
 }
 
 test "a terminal that's too small pauses the night, and q quits without asking" {
   var player = playing([boat("Wren")])
-  _ = player.press("\r")
+  _ = player.press(" ")
   player.session.resize((79, 24))
   for _ in 0..50 {
     _ = player.press("")
@@ -160,7 +164,7 @@ fn row_of(screen: Str, text: Str) -> Int? { screen.lines().find_where(line => li
 
 test "the night plays by itself, and the raft closes up after an inner boat has gone" {
   var player = playing([boat("Mabel", earliest: 5), boat("Caper", crew: :band, last_night: 1)])
-  expect player.press("\r\r").contains("Monday night")
+  expect player.press("  ").contains("Monday night")
   expect player.wait_for("!:Mabel").contains("Caper crossed our deck at 12am")
   expect row_of(player.wait_for("Mabel left at 5am"), "! Caper") == 4
 
@@ -172,7 +176,7 @@ test "the night plays by itself, and the raft closes up after an inner boat has 
 // The start of each boat's upper row at the slipway, this far into the night's nth event.
 fn slipway_during(boats: [Boat], events: Size, beat: Size) -> List<Text> {
   var player = playing(boats)
-  _ = player.press("\r".repeat(boats.size))
+  _ = player.press(" ".repeat(boats.size))
   for _ in 0..events { player.app.game.advance() }
   player.app.beat = beat
   screen = player.press("")
@@ -200,7 +204,7 @@ test "the boat that slides out is the one that's leaving" {
 
 test "Space skips to the morning, and neither it nor Enter can skip the report" {
   var player = playing([boat("Wren")])
-  expect player.press("\r\r\r   ").contains("Not one complaint, and thanks from 1 crew (+1).")
+  expect player.press(" \r\r   ").contains("Not one complaint, and thanks from 1 crew (+1).")
 }
 
 test "the heading has the day, the fees and the goodwill" {
@@ -212,14 +216,14 @@ test "the heading has the day, the fees and the goodwill" {
   ])
   expect player.press("").lines()[0]
     == " Monday evening       night 1 of 7    Fees $0        Goodwill  30 ██████░░░░░░"
-  expect player.press("\r\r\rx ").lines()[0]
+  expect player.press("   x ").lines()[0]
     == " Tuesday morning      night 1 of 7    Fees $85       Goodwill  16 ████░░░░░░░░"
 }
 
 test "the committee gives the rank that the score earned, and names the next" {
   // Three nights of five schooners pay $1,050, and their crews' thanks make 35 goodwill.
   var player = playing(["A", "B", "C", "D", "E"].map(name => boat(name, :schooner, last_night: 2)))
-  screen = player.press("4\r\r\r\r\r \r" + "x \r".repeat(6))
+  screen = player.press("4      \r" + "x \r".repeat(6))
   expect screen.contains("The committee names you Dockhand.")
   expect screen.contains("A score of 1,700 makes a Berthing Master.")
   expect not screen.contains("still talking")
@@ -228,7 +232,7 @@ test "the committee gives the rank that the score earned, and names the next" {
 test "the worst crossing is remembered by its own day, before midnight or after" {
   (crew, when) = each((Crew.students, "11pm on Monday"), (Crew.band, "12am on Tuesday"))
   var player = playing([boat("Wren"), boat("Doris", crew: :old_salts), boat("Caper", crew: crew)])
-  screen = player.press("\r\r\r \r" + "x \r".repeat(6))
+  screen = player.press("    \r" + "x \r".repeat(6))
   expect screen.contains("They're still talking about Caper's crossing at {when}.")
 }
 
@@ -237,13 +241,13 @@ test "a crossing later in the week is remembered by that day" {
   evenings[2] = [boat("Wren", last_night: 2), boat("Caper", crew: :students, last_night: 2)]
   var player = Player.new(App { seed: 1, game: Game.new(evenings) })
   nobody_stays = "{"x".repeat(13)} \r"
-  screen = player.press(nobody_stays.repeat(2) + "\r\r \r" + nobody_stays.repeat(4))
+  screen = player.press(nobody_stays.repeat(2) + "   \r" + nobody_stays.repeat(4))
   expect screen.contains("Caper's crossing at 11pm on Wednesday.")
 }
 
 test "a finished week is scored, and r deals it again" {
   var player = playing([boat("Wren")])
-  screen = player.press("\r \r".repeat(7))
+  screen = player.press("  \r".repeat(7))
   expect screen.contains("names you Deckhand") and screen.contains("thanks from 7 crews")
   expect screen.lines().any(line => line.words().list().join(" ") == "│ Score 295 │")
 
@@ -264,7 +268,7 @@ test "r deals the same week again, and n draws another" {
 test "a player who runs out of goodwill is dismissed" {
   revelers = ["B", "C", "D", "E"].map(name => boat(name, crew: :revelers))
   var player = playing([boat("A", earliest: 4)] + revelers)
-  screen = player.press("\r\r\r\r\r \r")
+  screen = player.press("      \r")
   expect screen.contains("You're dismissed.") and screen.contains("A's departure at 4am on Tuesday")
   expect player.press("n").contains("Monday evening")
 }
@@ -281,7 +285,7 @@ test "the logbook has every night so far, and pauses this one" {
   var player = playing([boat("Wren")])
   expect player.press("l").contains("Nothing has happened yet.")
 
-  screen = player.press("l\r \r\r \r\rl")
+  screen = player.press("l  \r  \r l")
   expect row_of(screen, "Wren leaves") == 2 and row_of(screen, "Tuesday night") == 3
   for _ in 0..20 {
     player.session.advance(1s)
@@ -294,7 +298,7 @@ test "the arrows reach the start of a long log and its end, in the morning and i
   others = [boat("F"), boat("G", crew: :band), boat("H", crew: :revelers)]
   var player = playing([boat("A", earliest: 4)] + revelers + others)
   (first, last) = ("G's crew comes home", "F leaves")
-  _ = player.press("\r\r\r\r\r2\r\r\r " + each("", "l"))
+  _ = player.press("     2    " + each("", "l"))
 
   top = player.press(up.repeat(30))
   expect top.contains(first) and not top.contains(last)
@@ -302,16 +306,17 @@ test "the arrows reach the start of a long log and its end, in the morning and i
   expect bottom.contains(last) and not bottom.contains(first)
 }
 
-test "Esc and Enter close any page, and make no move" {
+test "Esc and Enter close any page, Space doesn't, and none of them makes a move" {
   var player = four_boats()
-  harbor = player.press("\r")
-  expect player.press(each("?", "l", "q")) != harbor
+  harbor = player.press(" ")
+  page = player.press(each("?", "l", "q"))
+  expect page != harbor and player.press(" ") == page
   expect player.press(each("\x1b", "\r")) == harbor and not player.session.has_quit()
 }
 
 test "q asks first, once a week is under way" {
   var player = four_boats()
-  expect player.press("\rq").contains("Give up this week?")
+  expect player.press(" q").contains("Give up this week?")
   expect player.press("ny").contains("Waiting") and not player.session.has_quit()
   _ = player.press("qy")
   expect player.session.has_quit()

@@ -32,7 +32,7 @@ fn main() {
     wait_for(terminal, edit screen, "{day} evening")
 
     // Offer a boat to each raft and send the rest away. Monday night is left to play by itself.
-    terminal.add("1\r2\r3\r4\r{"x".repeat(13)}".bytes)
+    terminal.add("1 2 3 4 {"x".repeat(13)}".bytes)
     if day != "Monday" { terminal.add(" ".bytes) }
     wait_for(terminal, edit screen, "Enter carry on")
     terminal.add("\r".bytes)
