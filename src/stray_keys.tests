@@ -4,6 +4,7 @@ import ./app { App, Page }
 import ./arrivals { Seed }
 import ./game { Berth }
 import ./keyboard { Player }
+import ./samples { names }
 
 test "a second Enter on the morning's report or the logbook deals with no boat" {
   var player = Player.new(App.new(53))
@@ -63,4 +64,39 @@ test "no key that closes a page or a report also places a boat or sends one away
   }
 
   check_closing_keys(player)
+}
+
+test "q asks first in a small terminal too, and the question outlasts it" {
+  var player = Player.new(App.new(11))
+  harbor = player.press("4 ")
+  expect names(player.app.game.raft(:pierhead).boats) == "Dunlin"
+
+  player.session.resize((40, 10))
+  notice = player.press("")
+  expect player.press("q").contains("Give up this week?") and not player.session.has_quit()
+  expect player.press(each("n", "\x1b", "\r")) == notice
+
+  _ = player.press("q")
+  player.session.resize((80, 24))
+  expect player.press("").contains("Give up this week? It isn't saved, but week 11")
+  expect player.press("n") == harbor and not player.session.has_quit()
+}
+
+test "q asks, and y answers, even where no words fit" {
+  var player = Player.new(App.new(11))
+  _ = player.press("4 ")
+  player.session.resize(each((1, 1), (0, 0)))
+  _ = player.press("q")
+  expect not player.session.has_quit()
+  _ = player.press("ny")
+  expect not player.session.has_quit()
+  _ = player.press("qy")
+  expect player.session.has_quit()
+}
+
+test "q quits at once at any size, if no boat has been dealt with" {
+  var player = Player.new(App.new(11))
+  player.session.resize(each((1, 1), (40, 10), (80, 24)))
+  _ = player.press("q")
+  expect player.session.has_quit()
 }
