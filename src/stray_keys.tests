@@ -100,3 +100,51 @@ test "q quits at once at any size, if no boat has been dealt with" {
   _ = player.press("q")
   expect player.session.has_quit()
 }
+
+table Window | size: (Int, Int) | is_small: Bool {
+  usual      | (80, 24)         | false
+  large      | (120, 40)        | false
+  narrow     | (79, 24)         | true
+  short      | (80, 23)         | true
+  little     | (40, 10)         | true
+  speck      | (1, 1)           | true
+}
+
+table Stroke | keys: Str {
+  quit       | "q"
+  yes        | "y"
+  no         | "n"
+  escape     | "\x1b"
+  enter      | "\r"
+  space      | " "
+  send_away  | "x"
+  logbook    | "l"
+  help       | "?"
+}
+
+type Days = Int where 0 <= it <= 7
+
+test "at any size, q asks before it ends a week that's under way" (
+  days_played: Days,
+  steps: List<(Window, Stroke)>,
+) {
+  var player = Player.new(App.new(11)), is_asking = false
+  _ = player.press("{"x".repeat(13)} \r".repeat(days_played))
+  for (window, stroke) in steps.first_items(40) {
+    before = copy player.app.game
+    is_under_way = before.phase is not :over and (before.night > 0 or before.queue.size < 5)
+    player.session.resize(window.size)
+    screen = player.press(stroke.keys)
+
+    should_quit = if is_asking { stroke is :yes } else { stroke is :quit and not is_under_way }
+    expect player.session.has_quit() == should_quit
+    if should_quit { return }
+
+    // Nothing moves behind the question or the notice, however long they're up.
+    player.session.advance(1s)
+    _ = player.press("")
+    is_asking = if is_asking { stroke is not :no | :escape | :enter } else { stroke is :quit }
+    if is_asking or window.is_small { expect player.app.game == before }
+    if window is not :speck { expect screen.contains("Give up this week?") == is_asking }
+  }
+}
