@@ -4,7 +4,6 @@
 SPEC.md is a short brief. These are the readings that the game takes, and the owner may want others.
 
 - **Should the forecast count lost thanks?** It doesn't. It counts the hours of sleep lost between the boat and those inside it. A crew that's woken also keeps back its 1 of thanks, so the goodwill can end lower than the quote suggests, by 1 for each crew that's woken for the first time. That can double it: old salts outside four families are quoted "costs 4", and leave 8 less goodwill than on a quiet raft. The quote could show the thanks at stake as well, but those depend on boats that haven't been placed yet.
-- **Should q ask first when the terminal is too small?** It doesn't, since the question may not fit. The week is then lost, and a random week's number with it. It could ask in the same few words as the notice.
 
 ## Rules that must always hold
 1. A boat never lies outside a lighter one.
@@ -15,6 +14,7 @@ SPEC.md is a short brief. These are the readings that the game takes, and the ow
 6. I'm never misled: a boat leaves within the hours that it gave, a berth costs the sleep that the forecast said, and the advice about it comes true.
 7. I'm never stuck: a boat that fits is always accepted, and the week can always be played to its end.
 8. No key that closes a page or a report also places a boat or sends one away.
+9. At any size, q asks before it ends a week that's under way.
 
 ## Other rules
 - An arrival ties to the outside of a raft, never into the middle. Up to three boats wait at once, and the player takes them in any order.
@@ -31,4 +31,5 @@ SPEC.md is a short brief. These are the readings that the game takes, and the ow
 - A boat stays for one to three nights, and all have gone by the second Monday. Once it's tied up, it can't be moved.
 - Goodwill has no ceiling, and may dip below zero in the night. It's judged only in the morning, including the last one.
 - A week's visitors, and the hours when they really leave, are fixed by its number before any is placed. Heavy boats and anglers tend to leave early.
-- While the terminal is smaller than 80 by 24, the game is paused.
+- A week is under way from when its first boat is dealt with until its final accounts.
+- While the terminal is smaller than 80 by 24, the game is paused. The question before quitting can still be asked and answered, even where its words don't fit, and it stays up through a change of size.

@@ -30,6 +30,10 @@ pub fn show(edit app: App, page: Page) {
     })
   }
 
+  take_keys(edit app, page)
+}
+
+pub fn take_keys(edit app: App, page: Page) {
   if page is :quitting and ui.is_pressed(:char('y')) { ui.quit() }
   if ui.is_pressed(:escape) or ui.is_pressed(:enter) or ui.is_pressed(:char(page.key)) {
     app.page = none

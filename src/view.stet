@@ -22,14 +22,27 @@ const low_goodwill = 10
 pub fn show(edit app: App) {
   ui.with_size((columns, rows) => {
     if columns < width or rows < height {
-      ui.text("The harbor needs a terminal of {width} by {height}. Enlarge it, or press q to quit.")
-      if ui.is_pressed(:char('q')) { ui.quit() }
+      too_small(edit app)
     } else {
       ui.column(height: :fill, padding: ((columns - width) / 2, (rows - height) / 2), () => {
         screen(edit app)
       })
     }
   })
+
+  if ui.is_pressed(:char('q')) {
+    if app.has_progress_to_lose() { app.page = :quitting } else { ui.quit() }
+  }
+}
+
+// The game is paused, and the only page that can be answered is the question before quitting.
+fn too_small(edit app: App) {
+  if app.page == :quitting {
+    ui.text("Give up this week? (y/n)")
+    pages.take_keys(edit app, :quitting)
+  } else {
+    ui.text("The harbor needs a terminal of {width} by {height}. Enlarge it, or press q to quit.")
+  }
 }
 
 fn screen(edit app: App) {
@@ -39,10 +52,6 @@ fn screen(edit app: App) {
     ui.label(" {pages.keys(page)}", style: styles.muted)
   } else {
     harbor(edit app)
-  }
-
-  if ui.is_pressed(:char('q')) {
-    if app.has_progress_to_lose() { app.page = :quitting } else { ui.quit() }
   }
 }
 

@@ -135,17 +135,18 @@ test "a terminal that's too small says so, and takes no moves" {
   expect player.press(" ").contains("80 by 24") and player.app.game.queue.size == 4
 }
 
-test "a terminal that's too small pauses the night, and q quits without asking" {
+test "a terminal that's too small pauses the night, even while q asks" {
   var player = playing([boat("Wren")])
   _ = player.press(" ")
   player.session.resize((79, 24))
+  _ = player.press(each("", "q"))
   for _ in 0..50 {
     _ = player.press("")
     player.session.advance(100ms)
   }
 
   expect player.app.game.phase is :night and player.app.game.log.is_empty()
-  _ = player.press("q")
+  _ = player.press("qy")
   expect player.session.has_quit()
 }
 
