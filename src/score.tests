@@ -58,3 +58,15 @@ test "a player who takes no risk never gets a complaint, and a shrewd one scores
   expect shrewd.all(game => game.goodwill() > 0)
   expect shrewd.sum(game => points(game)) > timid.sum(game => points(game)) + 20 * 200
 }
+
+test "each rank starts at just its own score" {
+  (score, below, title) = each(
+    (1200, "Deckhand", "Dockhand"),
+    (1700, "Dockhand", "Berthing Master"),
+    (2000, "Berthing Master", "Harbormaster"),
+    (2300, "Harbormaster", "Harbor Legend"),
+  )
+
+  expect rank(score - 1, 1)?.title == below and rank(score, 1)?.title == title
+  expect next_rank(score - 1)?.title == title
+}
