@@ -1,6 +1,6 @@
 // Holds the advice about a berth up to what then happens there.
 import ./boat as boats { Crew, Delay, Night, WindowStart }
-import ./keyboard { playing }
+import ./keyboard { Player, playing }
 import ./samples
 
 type FirstNights = Night where it <= 1
@@ -57,4 +57,15 @@ test "every line of advice comes true" (visits: [Visit; 5]) {
     expect lost <= most
     if player.app.game.phase is not :over { expect lost >= least }
   }
+}
+
+test "the quote counts the thanks that woken crews keep back" {
+  var player = Player.new(App.new(6))
+  expect player.press("4").contains("▲ all quiet ▲") and player.press(" ").contains("▲ all quiet ▲")
+  screen = player.press(" ")
+
+  (berth, goodwill) = each(("4", 25), ("3", 33))
+  morning = player.press("{berth} xx \r{"x".repeat(7)} ")
+  expect morning.contains("Wednesday morning") and player.app.game.goodwill() == goodwill
+  expect screen.contains("▲ costs 8 ▲")
 }
