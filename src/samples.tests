@@ -27,11 +27,12 @@ pub fn raft_of(boats: [Boat]) -> Raft {
 
 pub fn names(boats: [Boat]) -> Text { boats.map(each => each.name).join(" ") }
 
-// A week in which these boats come on Monday, and one small boat on each evening after that.
-pub fn week_of(monday: [Boat]) -> Game {
+// A week in which these boats come on Monday, and one small boat on each evening after that,
+// unless Tuesday's are given too.
+pub fn week_of(monday: [Boat], tuesday: [Boat] = []) -> Game {
   Game.new([
     copy monday,
-    [boat("Tue", kind: :dayboat, last_night: 1)],
+    if tuesday.is_empty() { [boat("Tue", kind: :dayboat, last_night: 1)] } else { copy tuesday },
     [boat("Wed", kind: :dayboat, last_night: 2)],
     [boat("Thu", kind: :dayboat, last_night: 3)],
     [boat("Fri", kind: :dayboat, last_night: 4)],

@@ -1,0 +1,92 @@
+// Holds the quote on the screen up to the goodwill that the berth then costs in real play. Nothing
+// here calls the forecast.
+import ./app { App }
+import ./boat as boats { Boat, Crew, Delay, Night, WindowStart }
+import ./game { Game }
+import ./keyboard { Player }
+import ./samples { boat, week_of }
+
+type ExtraNights = Night where it <= 1
+type Inside = Size where it <= 4
+data Visit { crew: Crew, extra_nights: ExtraNights, earliest: WindowStart, delay: Delay }
+
+// The longest names that a week can have, so that the advice is as wide as it gets.
+const long_names = ["Clementine", "Elbow Room", "Marguerite", "Sea Biscuit", "Tern Again"]
+
+// Ties the boats up at the Pierhead, the first few on Monday and the rest on Tuesday, and stops
+// with the last one still waiting. Returns none if the player is dismissed before that.
+fn facing_the_last(raft: [Boat], on_monday: Size) -> Game? {
+  var game = week_of(raft[..on_monday] + [boat("Mon")], raft[on_monday..])
+  for _ in 0..on_monday { game.tie_up(0, :pierhead) }
+  game.send_away(0)
+  game.finish_night()
+  game.leave_morning()
+  if game.phase is :over { return none }
+
+  while game.queue.size > 1 { game.tie_up(0, :pierhead) }
+  game
+}
+
+// Plays on until the harbor is empty. Returns none if the player is dismissed before that.
+fn with_no_more_boats(take game: Game) -> Game? {
+  loop {
+    while game.phase is :evening { game.send_away(0) }
+    game.finish_night()
+    if game.rafts.all(raft => raft.boats.is_empty()) { return game }
+    game.leave_morning()
+    if game.phase is :over { return none }
+  }
+}
+
+fn gave_thanks(game: Game, name: Str) -> Bool {
+  game.log.any(entry => entry.gives_thanks and entry.event.mover().name == name)
+}
+
+// The goodwill that's lost by tying the waiting boat to the Pierhead and not the empty Slipway, and
+// the crews whose thanks are lost.
+fn played_cost(game: Game) -> (Int, List<Str>)? {
+  var rafted = copy game, alone = copy game
+  rafted.tie_up(0, :pierhead) catch e { panic("the Pierhead refused: {e}") }
+  alone.tie_up(0, :slipway) catch e { panic("the Slipway refused: {e}") }
+  (here, apart) = (try with_no_more_boats(rafted), try with_no_more_boats(alone))
+  (
+    apart.goodwill() - here.goodwill(),
+    long_names.filter(name => gave_thanks(apart, name) and not gave_thanks(here, name)),
+  )
+}
+
+test "a quote is the least and the most that the berth can cost, and names the thanks at stake" (
+  visits: [Visit; 5],
+  early_arrivals: Inside,
+) {
+  inside = each(0..5)
+  on_monday = min(early_arrivals, inside)
+  given = List.filled_by(inside + 1, at => {
+    Visit { crew, extra_nights, earliest, delay } = visits[at]
+    last_night = extra_nights + if at < on_monday { 0 } else { 1 }
+    boat(long_names[at], :sloop, 10, crew, last_night, earliest, delay)
+  })
+
+  // Try every hour that's still to come. A boat that left on Tuesday morning keeps its own.
+  var costs = List<Int>(), at_stake = Set<Text>()
+  staying = List.filled_by(given.size, at => at).filter(at => given[at].last_night > 0)
+  for delays in 0..3.pow(staying.size) {
+    var real = copy given
+    for digit, at in staying { real[at].delay = delays / 3.pow(digit) % 3 }
+
+    (cost, lost_thanks) = played_cost(facing_the_last(real, on_monday) else return) else return
+    costs.push(cost)
+    for name in lost_thanks { at_stake.add(name) }
+  }
+
+  (least, most) = (costs.min() else panic("none played"), costs.max() else panic("none played"))
+  range = if least < most { "{least}-{most}" } else { "{most}" }
+  game = facing_the_last(given, on_monday) else panic("these hours were played above")
+  var player = Player.new(App { seed: 1, game })
+  screen = player.press("4")
+  expect screen.contains(if most == 0 { "▲ all quiet ▲" } else { "▲ costs {range} ▲" })
+
+  about_thanks = screen.lines().filter(line => line.lower_ascii().contains("thanks")).join(" ")
+  for name in long_names { expect about_thanks.contains(name) == at_stake.has(name) }
+  expect not screen.contains("…")
+}
