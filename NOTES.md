@@ -1,9 +1,7 @@
 # Notes
 
 ## Open questions
-SPEC.md is a short brief. These are the readings that the game takes, and the owner may want others.
-
-- **Should the forecast count lost thanks?** It doesn't. It counts the hours of sleep lost between the boat and those inside it. A crew that's woken also keeps back its 1 of thanks, so the goodwill can end lower than the quote suggests, by 1 for each crew that's woken for the first time. That can double it: old salts outside four families are quoted "costs 4", and leave 8 less goodwill than on a quiet raft. The quote could show the thanks at stake as well, but those depend on boats that haven't been placed yet.
+- **What does a berth cost if I'm dismissed before its boat leaves?** The quote is for the whole stay. A week that ends early charges only the nights that were played, and the crews that are still there never give thanks, so the berth may have cost less than its quote's least.
 
 ## Rules that must always hold
 1. A boat never lies outside a lighter one.
@@ -11,7 +9,7 @@ SPEC.md is a short brief. These are the readings that the game takes, and the ow
 3. When a boat leaves, the others close up in the same order, and no other boat moves or goes missing.
 4. Every complaint names the crossing or departure that caused it, and comes from a crew that it really woke.
 5. A crew crosses every deck between its own and the dock, and an early departure wakes everyone farther out.
-6. I'm never misled: a boat leaves within the hours that it gave, a berth costs the sleep that the forecast said, and the advice about it comes true.
+6. I'm never misled: a boat leaves within the hours that it gave, a berth costs what the forecast said, and the advice about it comes true. If no more boats come, a berth costs goodwill within its quote, thanks included.
 7. I'm never stuck: a boat that fits is always accepted, and the week can always be played to its end.
 8. No key that closes a page or a report also places a boat or sends one away.
 9. At any size, q asks before it ends a week that's under way.
@@ -24,6 +22,7 @@ SPEC.md is a short brief. These are the readings that the game takes, and the ow
 - A boat that's sent away doesn't complain. Only its fee is lost.
 - Every early departure costs each crew that it wakes the hours until 8, even a crew that leaves sooner or was woken before.
 - Boats of equal weight may lie in either order, and a boat may draw exactly the depth that there is.
+- A quote compares a berth with a raft that the boat would have to itself, even if no raft is empty. Sending the boat away also forgoes its crew's thanks.
 - Both ends of a forecast's range can happen, though a number between them may not.
 - Boats that leave in the same hour go outermost first, so they don't wake each other.
 - A crew complains of every crossing or departure that wakes it, even if another already has that night.

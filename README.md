@@ -10,7 +10,7 @@ A harbor game for the terminal. The marina is full, so visitors tie up side by s
  ~                    ☾10pm Tue 5-7   ◤
               ~     ┌ Driftwood    8t╮
     ~               └ ☾10pm Tue 8-10 ╯
-     too heavy         ▲ costs 1-3 ▲
+     too heavy         ▲ costs 2-4 ▲
 ```
 
 ## Running it
@@ -35,7 +35,8 @@ It needs a UTF-8 terminal of at least 80 by 24, and it saves nothing.
 - Each crew comes home at its bedtime (☾), over every deck between its own and the dock. A crew that's already in bed loses the hours since its own bedtime.
 - A boat leaves at some hour in the window that it gave. If that's before 8am, everyone farther out loses the hours until 8. Then the raft closes up.
 - Each hour lost costs 1 goodwill. A crew that was never woken gives you 1 as it leaves. You start with 30, and you're dismissed if a morning finds you with none.
-- Under each raft is the goodwill that the selected boat would cost there, over its whole stay. That's the sleep lost between it and the boats inside it. It leaves out any thanks that a woken crew would have given, and any trouble that those boats already give each other.
+- Under each raft is the least and the most goodwill that the selected boat would cost there, compared with a raft to itself, if no more boats came. That's the sleep lost between it and the boats inside it over its whole stay, and 1 for each crew, its own included, that would have given thanks and now wouldn't. A crew that's been woken already, or would be woken anyway, has no thanks to lose.
+- The advice for the selected raft gives the sleep boat by boat, and names each crew whose thanks are at stake.
 - Your score is the fees, and 5 for each goodwill that's left. 2,000 makes you Harbormaster.
 
 ## What's proved

@@ -1,20 +1,27 @@
 // The evening's screen, where the player places the arriving boats.
 import extra/term_ui as ui
-import extra/tui { Style }
+import extra/tui { Run, Style }
 import ./app { App }
 import ./boat { Boat }
 import ./chart { Strip }
-import ./forecast { lost_between }
+import ./forecast { Quote, lost_between }
 import ./game { Berth, Game, max_waiting }
-import ./raft { has_room_for }
+import ./raft { has_room_for, max_boats }
 import ./styles
 import ./words
+
+// One for each boat inside, and one for the thanks. The first is left blank if it can be spared.
+const advice_rows = max_boats
 
 pub fn show(edit app: App) {
   boat = app.game.waiting()[app.choice]
   ui.row(() => for berth in Berth.all { berth_column(app.game, berth, boat, berth == app.berth) })
   waiting_list(app)
-  ui.column(height: :fill, padding: (1, 0), () => advice(app.game, app.berth, boat))
+  lines = advice(app.game, app.berth, boat)
+  ui.column(height: :fill, padding: (1, 0), () => {
+    if lines.size < advice_rows { ui.label("") }
+    for line in lines { ui.label(line.text, style: line.style) }
+  })
 
   if ui.is_pressed(:up) { app.move_choice(-1) }
   if ui.is_pressed(:down) { app.move_choice(1) }
@@ -59,14 +66,15 @@ fn verdict(game: Game, berth: Berth, boat: Boat) -> (Text, Style) {
 
   // A boat that fits is quoted the forecast for this raft.
   claim if has_room_for(game.raft(berth), boat) {
-    (low, high) = forecast.cost_range(game.raft(berth).boats, boat, game.night)
+    Quote { least: low, most: high, .. } =
+      forecast.quote(game.raft(berth).boats, boat, game.night, game.woken(berth))
     result.0 == if high == 0 { "all quiet" } else { "costs {words.range(low, high)}" }
   }
 
   raft = game.raft(berth)
   if raft.refusal(boat) is some(reason) { return (words.short_refusal(reason), styles.bad) }
 
-  (least, most) = forecast.cost_range(raft.boats, boat, game.night)
+  Quote { least, most, .. } = forecast.quote(raft.boats, boat, game.night, game.woken(berth))
   if most == 0 {
     ("all quiet", styles.good)
   } else {
@@ -76,7 +84,7 @@ fn verdict(game: Game, berth: Berth, boat: Boat) -> (Text, Style) {
 
 fn waiting_list(app: App) {
   waiting = app.game.waiting()
-  ui.column(height: :fixed(max_waiting + 3), () => {
+  ui.column(height: :fixed(max_waiting + 2), () => {
     ui.label(
       "   Waiting      Size            Draft  Crew       Bedtime  Leaves       Pays",
       style: styles.muted,
@@ -110,24 +118,22 @@ fn details(game: Game, boat: Boat) -> Text {
 }
 
 // Gives the reasons for the selected berth's verdict.
-fn advice(game: Game, berth: Berth, boat: Boat) {
+fn advice(game: Game, berth: Berth, boat: Boat) -> List<Run> {
   raft = game.raft(berth)
   if raft.refusal(boat) is some(reason) {
-    ui.label(words.refusal(reason, raft, boat), style: styles.bad)
-    if game.rafts.all(other => other.refusal(boat) is not none) {
-      ui.label("No raft can take {boat.name} tonight. Press x to send the boat on.")
-    }
-
-    return
+    why = Run { text: words.refusal(reason, raft, boat), style: styles.bad }
+    if game.rafts.any(other => other.refusal(boat) is none) { return [why] }
+    return [why, Run { text: "No raft can take {boat.name} tonight. Press x to send the boat on." }]
   }
 
-  troubles =
+  var troubles =
     raft.boats.filter_map(inner => words.clash(forecast.clash(inner, boat, game.night), inner))
-  for trouble in troubles { ui.label(trouble, style: styles.risky) }
   if troubles.is_empty() {
-    ui.label(
-      "{boat.name} wouldn't wake anyone who's here now, or be woken by them.",
-      style: styles.good,
-    )
+    text = "{boat.name} wouldn't wake anyone who's here now, or be woken by them."
+    return [Run { text, style: styles.good }]
   }
+
+  quote = forecast.quote(raft.boats, boat, game.night, game.woken(berth))
+  if words.thanks_at_stake(quote, raft.boats, boat) is some(text) { troubles.push(text) }
+  troubles.map(text => Run { text, style: styles.risky })
 }

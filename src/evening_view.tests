@@ -1,6 +1,7 @@
 // Holds the advice about a berth up to what then happens there.
+import ./arrivals { Seed }
 import ./boat as boats { Crew, Delay, Night, WindowStart }
-import ./keyboard { Player, playing }
+import ./keyboard { Player, down, playing }
 import ./samples
 
 type FirstNights = Night where it <= 1
@@ -36,7 +37,12 @@ fn lost_by(line: Str, game: Game, inside: [Text], newcomer: Text) -> Int {
   lost_among(game, inside, inside + [newcomer])
 }
 
-test "every line of advice comes true" (visits: [Visit; 5]) {
+fn advice_on(screen: Str) -> List<Text> {
+  screen.lines()[18..23].map(line => "{line.trim()}").filter(line => not line.is_empty())
+}
+
+// The line about thanks is held up to real play in quotes.tests.
+test "every line of advice about sleep comes true" (visits: [Visit; 5]) {
   size = each(0..5)
   raft = List.filled_by(size + 1, at => {
     Visit { crew, last_night, earliest, delay } = visits[at]
@@ -45,7 +51,7 @@ test "every line of advice comes true" (visits: [Visit; 5]) {
 
   var player = playing(raft)
   screen = player.press(" ".repeat(size))
-  lines = screen.lines()[19..23].map(line => "{line.trim()}").filter(line => not line.is_empty())
+  lines = advice_on(screen).filter(line => not line.starts_with("Thanks at stake: "))
   expect not lines.is_empty()
 
   // Play both nights, unless the first one ends the week.
@@ -68,4 +74,66 @@ test "the quote counts the thanks that woken crews keep back" {
   morning = player.press("{berth} xx \r{"x".repeat(7)} ")
   expect morning.contains("Wednesday morning") and player.app.game.goodwill() == goodwill
   expect screen.contains("▲ costs 8 ▲")
+  expect advice_on(screen).last() == "Thanks at stake: Quahog, Walrus."
+}
+
+// Expects this verdict at the Pierhead and this advice, after these keys in this week.
+fn check_quote(week: Seed, keys: Str, quote: Str, lines: [Text]) {
+  var player = Player.new(App.new(week))
+  screen = player.press("4{keys}")
+  expect screen.contains("▲ {quote} ▲") and advice_on(screen) == lines
+}
+
+test "the newcomer's own thanks count too" {
+  check_quote(11, " ", "costs 0-2", [
+    "Dunlin leaves Tue 7-9am (costs 0-1).",
+    "Thanks at stake: Calypso.",
+  ])
+}
+
+test "a crew that another boat wakes anyway has no thanks to lose" {
+  check_quote(199, " ", "costs 4", [
+    "Fulmar is in bed by 11pm (costs 3).",
+    "Thanks at stake: Fulmar.",
+  ])
+  check_quote(199, "  ", "costs 4", [
+    "Fulmar is in bed by 11pm (costs 2).",
+    "Daydream is in bed by 12am (costs 1).",
+    "Thanks at stake: Daydream.",
+  ])
+}
+
+test "the sleep and the thanks are counted at the same hours" {
+  check_quote(129, "  ", "costs 4-8", [
+    "Puffin leaves Wed 5-7am (costs 0-3).",
+    "Gladys is in bed by 9pm (costs 4).",
+    "Thanks at stake: Gladys, Marguerite.",
+  ])
+}
+
+test "a crew that was woken on an earlier night has no thanks to lose" {
+  to_tuesday = "  xxx \r"
+  check_quote(3, to_tuesday, "costs 8-10", [
+    "Overdraft is in bed by 10pm (costs 6) and leaves Thu 5-7am (costs 1-3).",
+    "Thanks at stake: Grebe.",
+  ])
+  check_quote(3, to_tuesday + down, "costs 1", ["Overdraft is in bed by 10pm (costs 1)."])
+  check_quote(3, to_tuesday + down + down, "all quiet", [
+    "Nimbus wouldn't wake anyone who's here now, or be woken by them.",
+  ])
+}
+
+test "all of the advice shows, with four boats inside and the longest names" {
+  inside = ["Clementine", "Elbow Room", "Marguerite", "Sea Biscuit"]
+  var player = playing(
+    inside.map(name => samples.boat(name, crew: :old_salts, last_night: 2, earliest: 4))
+      + [samples.boat("Tern Again", crew: :revelers, last_night: 2)]
+      + ["A", "B", "C"].map(name => samples.boat(name))
+  )
+
+  screen = player.press("    ")
+  expect screen.contains("and 1 more on the way in") and screen.lines()[23].contains("q quit")
+  expect advice_on(screen)
+    == inside.map(name => "{name} is in bed by 10pm (costs 9) and leaves Thu 4-6am (costs 2-4).")
+      + ["Thanks at stake: Clementine, Elbow Room, Marguerite, Sea Biscuit, Tern Again."]
 }

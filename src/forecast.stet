@@ -38,12 +38,16 @@ pub fn clash(inner: Boat, newcomer: Boat, tonight: Night) -> Clash {
   claim result.least() == lost_between(tardy(inner), prompt(newcomer), tonight)
   claim result.most() == lost_between(prompt(inner), tardy(newcomer), tonight)
 
-  nights_together = min(inner.last_night, newcomer.last_night) - tonight + 1
   Clash {
-    crossings: nights_together * lost_to_crossing(inner, newcomer),
+    crossings: crossings_cost(inner, newcomer, tonight),
     least_departure: departure_cost(inner, inner.latest(), newcomer, newcomer.earliest),
     most_departure: departure_cost(inner, inner.earliest, newcomer, newcomer.latest()),
   }
+}
+
+fn crossings_cost(inner: Boat, outer: Boat, tonight: Night) -> Int {
+  nights_together = min(inner.last_night, outer.last_night) - tonight + 1
+  nights_together * lost_to_crossing(inner, outer)
 }
 
 fn departure_cost(inner: Boat, inner_hour: Hour, outer: Boat, outer_hour: Hour) -> Int {
@@ -51,21 +55,87 @@ fn departure_cost(inner: Boat, inner_hour: Hour, outer: Boat, outer_hour: Hour) 
   if is_still_there { lost_to_departure(inner_hour) } else { 0 }
 }
 
-// The least and the most that the berth can cost.
-pub fn cost_range(raft: [Boat], newcomer: Boat, tonight: Night) -> (Int, Int) {
-  // Whenever the boats really leave, the cost is in the range.
-  claim result.0 <= raft.sum(inner => lost_between(inner, newcomer, tonight)) <= result.1
+// Over a whole raft, the clashes add up to the least and the most sleep that the berth can cost.
+pub proof fn sleep_adds_up(raft: [Boat], newcomer: Boat, tonight: Night) {
+  spec least = raft.sum(inner => clash(inner, newcomer, tonight).least())
+  spec most = raft.sum(inner => clash(inner, newcomer, tonight).most())
+
+  // Whenever the boats really leave, the sleep that's lost is in the range.
+  claim least <= raft.sum(inner => lost_between(inner, newcomer, tonight)) <= most
 
   // Both ends of the range can happen. Neither depends on when a boat will really leave.
-  claim result.0 == raft.sum(inner => lost_between(tardy(inner), prompt(newcomer), tonight))
-  claim result.1 == raft.sum(inner => lost_between(prompt(inner), tardy(newcomer), tonight))
-
-  clashes = raft.map(inner => clash(inner, newcomer, tonight))
-  (clashes.sum(each => each.least()), clashes.sum(each => each.most()))
+  claim least == raft.sum(inner => lost_between(tardy(inner), prompt(newcomer), tonight))
+  claim most == raft.sum(inner => lost_between(prompt(inner), tardy(newcomer), tonight))
 }
 
 // The forecast gives away nothing about when a boat will really leave.
 pub proof fn keeps_the_secret(inner: Boat, newcomer: Boat, tonight: Night) {
   claim clash(inner, newcomer, tonight)
     == clash(Boat { ..inner, delay: 0 }, Boat { ..newcomer, delay: 0 }, tonight)
+}
+
+// The raft as it could turn out, once for each choice of hours that its boats' windows allow.
+fn outcomes(raft: [Boat]) -> List<List<Boat>> {
+  outermost = raft.last() else return [[]]
+  outcomes(raft[..raft.size - 1]).flat_map(inside => {
+    List.filled_by(window_hours + 1, delay => inside + [Boat { ..outermost, delay }])
+  })
+}
+
+// The next three functions go by the boats' exact hours, so give them an outcome and not the raft.
+fn lost_as_it_leaves(inner: Boat, outer: Boat) -> Int {
+  departure_cost(inner, inner.leaves_at(), outer, outer.leaves_at())
+}
+
+// The newcomer's own place is the one just past the raft's end.
+fn costs_thanks(outcome: [Boat], newcomer: Boat, woken: [Text], place: Size) -> Bool {
+  require place <= outcome.size
+
+  if place == outcome.size {
+    return outcome.any(inner => lost_as_it_leaves(inner, newcomer) > 0)
+  }
+
+  sleeper = outcome[place]
+  lost_to_crossing(sleeper, newcomer) > 0
+    and not woken.has(sleeper.name)
+    and not outcome[..place].any(inner => lost_as_it_leaves(inner, sleeper) > 0)
+    and not outcome[place + 1..].any(walker => lost_to_crossing(sleeper, walker) > 0)
+}
+
+fn cost(outcome: [Boat], newcomer: Boat, tonight: Night, woken: [Text]) -> Int {
+  var total = outcome.sum(inner => {
+    crossings_cost(inner, newcomer, tonight) + lost_as_it_leaves(inner, newcomer)
+  })
+
+  for place in 0..outcome.size + 1 {
+    if costs_thanks(outcome, newcomer, woken, place) { total += 1 }
+  }
+
+  total
+}
+
+// The goodwill that a berth would cost in sleep and thanks, compared with a raft to itself, if no
+// more boats came.
+pub data Quote {
+  least: Int,
+  most: Int,
+  // For each boat from the dock outward, and then the newcomer, whether its thanks could be lost.
+  risks_thanks: List<Bool>,
+}
+
+// `woken` names the boats in the raft whose crews have been woken already.
+pub fn quote(raft: [Boat], newcomer: Boat, tonight: Night, woken: [Text]) -> Quote {
+  // It never costs less for the newcomer to stay later. But a boat inside that leaves earlier may
+  // wake a crew whose thanks the newcomer would have cost, so all of their hours have to be tried.
+  (early, late) = (Boat { ..newcomer, delay: 0 }, Boat { ..newcomer, delay: window_hours })
+  possible = outcomes(raft)
+  least = possible.map(outcome => cost(outcome, early, tonight, woken)).min()
+  most = possible.map(outcome => cost(outcome, late, tonight, woken)).max()
+  Quote {
+    least: least else panic("every raft has an outcome"),
+    most: most else panic("every raft has an outcome"),
+    risks_thanks: List.filled_by(raft.size + 1, place => {
+      possible.any(outcome => costs_thanks(outcome, late, woken, place))
+    }),
+  }
 }

@@ -2,22 +2,22 @@ import random
 import ./arrivals { Seed, schedule }
 import ./boat as boats { Crew, WindowStart }
 import ./game { Game }
-import ./players { Move, make_move, random_move }
+import ./players { Move, make_move, random_move, sleep_range }
 import ./samples { boat, week_of }
 
 test "a late crew costs something on each night that both boats stay" {
   inner = boat("A", crew: :old_salts, last_night: 3)
-  expect cost_range([inner], boat("B", crew: :band, last_night: 2), 1) == (4, 4)
+  expect sleep_range([inner], boat("B", crew: :band, last_night: 2), 1) == (4, 4)
 }
 
 test "an early riser inside costs more or less, by when it really goes" {
-  expect cost_range([boat("A", earliest: 5)], boat("B"), 0) == (1, 3)
-  expect cost_range([boat("A", earliest: 5)], boat("B", earliest: 4), 0) == (0, 3)
+  expect sleep_range([boat("A", earliest: 5)], boat("B"), 0) == (1, 3)
+  expect sleep_range([boat("A", earliest: 5)], boat("B", earliest: 4), 0) == (0, 3)
 }
 
 test "it's free to lie alone, or outside a boat that stays longer" {
-  expect cost_range([], boat("B", crew: :revelers), 0) == (0, 0)
-  expect cost_range([boat("A", last_night: 1, earliest: 4)], boat("B"), 0) == (0, 0)
+  expect sleep_range([], boat("B", crew: :revelers), 0) == (0, 0)
+  expect sleep_range([boat("A", last_night: 1, earliest: 4)], boat("B"), 0) == (0, 0)
 }
 
 test "the costs of a long raft add up" {
@@ -29,7 +29,7 @@ test "the costs of a long raft add up" {
   ]
 
   // The crossings cost 3 + 2 * 2 + 0 + 1, and the departures 2-4, 0-1, 0 and 0-2.
-  expect cost_range(raft, boat("E", crew: :band, last_night: 1), 0) == (10, 15)
+  expect sleep_range(raft, boat("E", crew: :band, last_night: 1), 0) == (10, 15)
 }
 
 // All the sleep that was lost between this boat and those inside it.
@@ -40,7 +40,7 @@ fn real_cost(game: Game, name: Str) -> Int {
   }))
 }
 
-test "a berth costs what the forecast said" (seed: Seed, player: u8) {
+test "a berth costs the sleep that the forecast said" (seed: Seed, player: u8) {
   var game = Game.new(schedule(seed)), rng = random.new(player)
   var forecasts = List<(Boat, (Int, Int))>()
   while game.phase is not :over {
@@ -48,7 +48,7 @@ test "a berth costs what the forecast said" (seed: Seed, player: u8) {
       move = random_move(game, edit rng)
       if move is some(made) {
         newcomer = game.waiting()[made.choice]
-        forecasts.push((newcomer, cost_range(game.raft(made.berth).boats, newcomer, game.night)))
+        forecasts.push((newcomer, sleep_range(game.raft(made.berth).boats, newcomer, game.night)))
       }
 
       make_move(edit game, move)
@@ -102,6 +102,6 @@ test "the range is just what can happen, over every hour that the boats could le
     costs.push(played_cost(real[..size], real[size]) else return)
   }
 
-  (least, most) = cost_range(given[..size], given[size], 0)
+  (least, most) = sleep_range(given[..size], given[size], 0)
   expect costs.min() == least and costs.max() == most
 }

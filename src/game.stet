@@ -270,9 +270,16 @@ pub fn Game.advance(edit self) {
   }
 }
 
+fn Game.has_woken(self, boat: Boat) -> Bool { @log.any(entry => entry.event.woke(boat)) }
+
+// The names of the boats in a raft whose crews have no thanks left to give.
+pub fn Game.woken(self, berth: Berth) -> List<Text> {
+  @raft(berth).boats.filter(boat => @has_woken(boat)).map(boat => boat.name)
+}
+
 fn Game.record(edit self, action: Action, spot: Spot) {
   event = Event.new(action, @raft(spot.berth).boats, spot.place)
-  gives_thanks = action is :departure and not @log.any(entry => entry.event.woke(event.mover()))
+  gives_thanks = action is :departure and not @has_woken(event.mover())
   @log.push(Entry { night: @night, berth: spot.berth, event, gives_thanks })
 }
 

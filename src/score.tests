@@ -1,14 +1,13 @@
 // The game's balance: carelessness loses, and taking a risk for a fee beats taking none.
 import random
 import ./arrivals { schedule }
-import ./forecast { cost_range }
-import ./players { Move, allowed_moves, make_move }
+import ./players { Move, allowed_moves, make_move, sleep_range }
 
 type Temperament = careless | timid | shrewd
 
-// Twice the goodwill that the move is likely to cost.
+// Twice the sleep that the move is likely to cost.
 fn risk(game: Game, move: Move) -> Int {
-  (least, most) = cost_range(game.raft(move.berth).boats, game.waiting()[move.choice], game.night)
+  (least, most) = sleep_range(game.raft(move.berth).boats, game.waiting()[move.choice], game.night)
   least + most
 }
 

@@ -5,7 +5,7 @@ import ./app { App }
 import ./arrivals { Seed }
 import ./boat { Boat }
 import ./event { Event }
-import ./forecast { cost_range }
+import ./forecast { clash, quote }
 import ./game { Berth, Entry, Game }
 import ./keyboard { Player, down }
 import ./logbook
@@ -130,17 +130,28 @@ fn judgment(game: Game, berth: Berth, boat: Boat) -> (Text, List<Text>) {
     return ("too heavy", [why])
   }
 
-  troubles = raft.filter_map(inner => trouble(inner, boat, game))
+  var troubles = raft.filter_map(inner => trouble(inner, boat, game))
   if troubles.is_empty() {
     return ("all quiet", ["{boat.name} wouldn't wake anyone who's here now, or be woken by them."])
   }
 
-  (least, most) = cost_range(raft, boat, game.night)
-  (costs(least, most), troubles)
+  woken = game.log.flat_map(entry => {
+    entry.event.complaints.map(complaint => entry.event.boats[complaint.place].name)
+  })
+
+  quoted = quote(raft, boat, game.night, woken)
+  var at_stake = List<Text>()
+  for place, is_at_stake in quoted.risks_thanks {
+    if is_at_stake { at_stake.push(raft.get(place)?.name else boat.name) }
+  }
+
+  if not at_stake.is_empty() { troubles.push("Thanks at stake: {at_stake.join(", ")}.") }
+  (costs(quoted.least, quoted.most), troubles)
 }
 
 fn trouble(inner: Boat, boat: Boat, game: Game) -> Text? {
-  (least, most) = cost_range([inner], boat, game.night)
+  sleep = clash(inner, boat, game.night)
+  (least, most) = (sleep.least(), sleep.most())
   if most == 0 { return none }
 
   nights = min(inner.last_night, boat.last_night) - game.night + 1
@@ -163,7 +174,9 @@ fn check_verdicts(screen: Str, app: App) {
     advice.push("No raft can take {boat.name} tonight. Press x to send the boat on.")
   }
 
-  expect rows(screen, 19, 23) == advice
+  // There's a blank row above the advice, unless it needs all five.
+  expect rows(screen, if advice.size < 5 { 19 } else { 18 }, 23) == advice
+  expect screen.lines()[18].is_blank() == (advice.size < 5)
 }
 
 fn check_waiting_list(screen: Str, app: App) {
@@ -181,7 +194,7 @@ fn check_waiting_list(screen: Str, app: App) {
     expected.push("and {app.game.queue.size - 3} more on the way in")
   }
 
-  expect rows(screen, 13, 19) == expected
+  expect rows(screen, 13, 18) == expected
 }
 
 // Makes a random move by key, after a look at any one raft.

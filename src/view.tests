@@ -67,14 +67,14 @@ test "a berth that's refused says why, and Space does nothing there" {
 test "a berth's cost is explained" {
   var player = playing([boat("Wren", earliest: 5), boat("Caper", crew: :band)])
   screen = player.press(" ")
-  expect screen.contains("▲ costs 4-6 ▲")
+  expect screen.contains("▲ costs 6-8 ▲") and screen.contains("Thanks at stake: Wren, Caper.")
   expect screen.contains("Wren is in bed by 9pm (costs 3) and leaves Tue 5-7am (costs 1-3).")
 }
 
 test "a berth that might cost goodwill isn't called quiet" {
   var player = playing([boat("Wren", earliest: 7), boat("Caper")])
   screen = player.press(" ")
-  expect screen.contains("▲ costs 0-1 ▲") and screen.contains("Wren leaves Tue 7-9am (costs 0-1).")
+  expect screen.contains("▲ costs 0-2 ▲") and screen.contains("Wren leaves Tue 7-9am (costs 0-1).")
 }
 
 test "a boat that adds no trouble doesn't make a noisy raft sound peaceful" {
@@ -94,16 +94,16 @@ test "each raft has its own verdict, whichever is selected" {
   ])
 
   expect player.press("2 3 4 1").lines()[12]
-    == "  ▲ too shallow ▲        too heavy            costs 2            all quiet"
+    == "  ▲ too shallow ▲        too heavy            costs 3            all quiet"
   expect player.press("3").lines()[12]
-    == "    too shallow          too heavy          ▲ costs 2 ▲          all quiet"
+    == "    too shallow          too heavy          ▲ costs 3 ▲          all quiet"
 }
 
 test "a verdict is green if it's quiet, yellow if it may cost and red if it's refused" {
   var player = playing([boat("Wren", earliest: 7), boat("Caper", draft: 15)])
   verdicts = player.look("2 1").runs()[12].filter(run => not run.text.is_blank())
   expect verdicts.map(run => "{run.style.color}: {run.text.words().list().join(" ")}")
-    == ["red: ▲ too shallow ▲", "yellow: costs 0-1", "green: all quiet all quiet"]
+    == ["red: ▲ too shallow ▲", "yellow: costs 0-2", "green: all quiet all quiet"]
 }
 
 test "a boat that no raft can take is offered the way out" {

@@ -1,6 +1,6 @@
 // How the game says things.
 import ./boat { Boat, Crew, Depth, Hour, Night }
-import ./forecast { Clash }
+import ./forecast { Clash, Quote }
 import ./raft { Raft, Refusal, max_boats }
 
 const day_names: [Str; 7] = [
@@ -57,6 +57,16 @@ pub fn clash(clash: Clash, inner: Boat) -> Text? {
   }
 
   if troubles.is_empty() { none } else { "{inner.name} {troubles.join(" and ")}." }
+}
+
+// Returns none if no thanks are at stake. It has to fit on one line with five of the longest names.
+pub fn thanks_at_stake(quote: Quote, raft: [Boat], newcomer: Boat) -> Text? {
+  var names = List<Text>()
+  for place, boat in raft + [newcomer] {
+    if quote.risks_thanks[place] { names.push(boat.name) }
+  }
+
+  if names.is_empty() { none } else { "Thanks at stake: {names.join(", ")}." }
 }
 
 expect [time(-3), time(0), time(1), time(11)] == ["9pm", "12am", "1am", "11am"]
