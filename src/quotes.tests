@@ -1,9 +1,12 @@
 // Holds the quote on the screen up to the goodwill that the berth then costs in real play. Nothing
 // here calls the forecast.
+import random
 import ./app { App }
+import ./arrivals { Seed }
 import ./boat as boats { Boat, Crew, Delay, Night, WindowStart }
 import ./game { Game }
-import ./keyboard { Player }
+import ./keyboard { Player, down }
+import ./players { Move, random_move }
 import ./samples { boat, week_of }
 
 type ExtraNights = Night where it <= 1
@@ -89,4 +92,37 @@ test "a quote is the least and the most that the berth can cost, and names the t
   about_thanks = screen.lines().filter(line => line.lower_ascii().contains("thanks")).join(" ")
   for name in long_names { expect about_thanks.contains(name) == at_stake.has(name) }
   expect not screen.contains("…")
+}
+
+// The least and the most that the selected raft's verdict says it will cost.
+fn quote_on(screen: Str) -> (Int, Int) {
+  verdict = screen.split_text("▲").list()[1].trim()
+  if verdict == "all quiet" { return (0, 0) }
+
+  (least, most) = verdict.trim_prefix("costs ").cut('-')
+  (least.to_int() else panic("no number"), (most else least).to_int() else panic("no number"))
+}
+
+test "a berth costs what the forecast said, at any point in a week" (seed: Seed, player_seed: u8) {
+  var player = Player.new(App.new(seed)), rng = random.new(player_seed)
+  while player.app.game.phase is not :over {
+    while player.app.game.phase is :evening {
+      Move { choice, berth } = random_move(player.app.game, edit rng) else {
+        _ = player.press("x")
+        continue
+      }
+
+      (least, most) = quote_on(player.press("{down.repeat(choice)}{Int(berth) + 1}"))
+      var without = copy player.app.game
+      without.send_away(choice)
+      _ = player.press(" ")
+
+      // There may be no empty raft. In one, the boat would have added just its own thanks.
+      here = with_no_more_boats(player.app.game) else continue
+      away = with_no_more_boats(without) else continue
+      expect least <= away.goodwill() + 1 - here.goodwill() <= most
+    }
+
+    _ = player.press(" \r")
+  }
 }
