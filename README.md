@@ -47,13 +47,15 @@ Each proof covers every input, but stops where its entry says. That a key makes 
 - **Complaints.** Every complaint belongs to one crossing or departure, in the raft as it lay at that moment. It comes from a crew that this woke, and is for just the hours that the rules above give. Every crew that it woke complains, once. Each complaint gets a line of the log, which is signed by that crew and names the boat that woke it, and the crossing or departure with its hour. Spelling that hour, the cost in the margin, and putting the lines on the screen are only tested.
 - **The night.** When night falls, each boat that's tied up pays once. Each crew with a deck to cross comes home once, in order of bedtime. Then the boats leave in order of time, the outermost first in a tie. A boat leaves on the morning that it gave, and its hour is within its window. Skipping the night loses no boat, fee or entry of the log. That it gives the very same night as watching is only tested.
 - **Thanks.** A crew gives thanks as it leaves just if no complaint so far bears its boat's name. That no two boats share a name is only tested.
-- **The forecast.** The range holds the sleep that the boat and those inside it will cost each other, whenever they really leave. Each end is the cost at hours that their windows allow, and neither depends on the real hours. A boat that fits is quoted that range, or "all quiet", and it's only called quiet if it can't wake the boats inside it, or be woken by them. These proofs go by a formula for what two boats cost each other. That a played week charges what the formula says, and that each verdict stands under its own raft, are only tested.
+- **The quote.** If no more boats come, the range holds the goodwill that the berth will cost in sleep and thanks, whenever the boats really leave. Each end is the cost at hours that their windows allow. A crew's thanks are counted as at stake just if it could lose them, and a crew counts as woken already just if a complaint bears its boat's name. None of this depends on the real hours. A boat that fits is quoted that range, or "all quiet", and it's only called quiet if it can't wake the boats inside it, or be woken by them. These proofs go by a formula for what a berth costs. That a played week charges what the formula says, that each verdict stands under its own raft, and that the advice prints the right names, are only tested.
+- **The sleep.** The advice's figures, boat by boat and added up, hold the sleep that the newcomer and the boats inside it will cost each other, whenever they really leave. Each end is the cost at hours that their windows allow, and neither depends on the real hours. This goes by a formula too, and printing the figures is only tested.
 - **Never stuck.** Every evening has a boat to place, and each one that's dealt with shortens the queue. Every night comes to its morning without a crash. The week ends after Sunday night or on a morning with no goodwill, and no sooner. Adding up the goodwill is only tested.
 
 ## What's only tested
 - **Whole weeks.** Random weeks are compared with a separate hour-by-hour model, for their complaints, fees and goodwill.
-- **That a berth costs what the forecast said.** Besides random weeks, random rafts are played out at every hour that their boats could leave, and the least and the most have to be just the forecast's. Each line of advice about a berth is held up to real play too.
-- **That the screens tell the truth.** Random weeks are played, and the heading, the picture, the verdicts and their reasons, the waiting list, the log and the final accounts are read back against the game. The animation, the ranks and the verdicts' colors have only examples, and the other colors have no test.
+- **That a berth costs what the forecast said.** Random rafts are played out at every hour that their boats could leave, with the newcomer in the raft and alone. The least and the most goodwill that's lost have to be just the quote's, and the advice has to name just the crews whose thanks went missing. The quotes of random weeks, and each line of advice about sleep, are held up to real play too. A stay that's cut short by a dismissal is only checked for its sleep.
+- **That a stray key can't spoil the week.** Each key that closes a page or a report is pressed again, and mustn't deal with a boat. Under random keys and sizes of terminal, q has to ask just when a week is under way.
+- **That the screens tell the truth.** Random weeks are played, and the heading, the picture, the verdicts and their reasons, the waiting list, the log and the final accounts are read back against the game. Each rank is checked on both sides of its score. The animation and the verdicts' colors have only examples, and the other colors have no test.
 - **That no screen gives away a boat's real hour.** Two weeks that differ only in those hours have to look the same, colors included, until the morning when the first such boat is due to leave.
 - **That a night is the same watched or skipped,** at any point in it, and that no event goes by unseen while you watch.
 - **That the week's number decides the week,** from the command line and on a replay.

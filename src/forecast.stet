@@ -68,18 +68,87 @@ pub proof fn sleep_adds_up(raft: [Boat], newcomer: Boat, tonight: Night) {
   claim most == raft.sum(inner => lost_between(prompt(inner), tardy(newcomer), tonight))
 }
 
-// The forecast gives away nothing about when a boat will really leave.
+// A clash gives away nothing about when a boat will really leave.
 pub proof fn keeps_the_secret(inner: Boat, newcomer: Boat, tonight: Night) {
   claim clash(inner, newcomer, tonight)
     == clash(Boat { ..inner, delay: 0 }, Boat { ..newcomer, delay: 0 }, tonight)
 }
 
+// True if the crew at `place` will be woken from tonight on, by any other boat in the raft.
+spec fn will_be_woken(raft: [Boat], place: Int) -> Bool {
+  sleeper = raft.get(place) else return false
+  any at, other in raft {
+    if at < place {
+      other.leaves_at() < 8
+        and (other.last_night, other.leaves_at()) < (sleeper.last_night, sleeper.leaves_at())
+    } else {
+      other.crew.bedtime > sleeper.crew.bedtime
+    }
+  }
+}
+
+// True if the crew at `place` would give thanks were the newcomer alone, and won't if it's tied on.
+spec fn loses_thanks(raft: [Boat], newcomer: Boat, woken: [Text], place: Int) -> Bool {
+  has_none = raft.get(place) is some(boat) and (woken.has(boat.name) or will_be_woken(raft, place))
+  not has_none and will_be_woken(raft + [newcomer], place)
+}
+
+// The goodwill that will really be lost by tying the newcomer on, if no more boats come.
+pub spec fn goodwill_lost(raft: [Boat], newcomer: Boat, tonight: Night, woken: [Text]) -> Int {
+  raft.sum(inner => lost_between(inner, newcomer, tonight))
+    + range_list(0, raft.size + 1).count(place => loses_thanks(raft, newcomer, woken, place))
+}
+
+// It never costs less for the newcomer to stay later.
+proof fn later_costs_no_less(
+  raft: [Boat],
+  sooner: Boat,
+  later: Boat,
+  tonight: Night,
+  woken: [Text],
+) {
+  require prompt(sooner) == prompt(later), sooner.delay <= later.delay
+
+  claim every place in 0..raft.size + 1 {
+    if loses_thanks(raft, sooner, woken, place) { loses_thanks(raft, later, woken, place) }
+  }
+
+  claim goodwill_lost(raft, sooner, tonight, woken) <= goodwill_lost(raft, later, tonight, woken)
+}
+
+// True if these are the same boats, apart from when they really leave.
+spec fn look_alike(one: [Boat], other: [Boat]) -> Bool {
+  one.size == other.size and every at in 0..one.size { prompt(one[at]) == prompt(other[at]) }
+}
+
 // The raft as it could turn out, once for each choice of hours that its boats' windows allow.
 fn outcomes(raft: [Boat]) -> List<List<Boat>> {
+  claim every outcome in result { look_alike(outcome, raft) }
+  claim every other: List<Boat> {
+    if look_alike(other, raft) { result.has(other) }
+  }
+
   outermost = raft.last() else return [[]]
-  outcomes(raft[..raft.size - 1]).flat_map(inside => {
+  insides = outcomes(raft[..raft.size - 1])
+  whole = insides.flat_map(inside => {
     List.filled_by(window_hours + 1, delay => inside + [Boat { ..outermost, delay }])
   })
+
+  prove every other: List<Boat> {
+    if look_alike(other, raft) { whole.has(other) }
+  } by {
+    spec inside = other[..other.size - 1]
+    spec last = other[other.size - 1]
+    prove look_alike(inside, raft[..raft.size - 1])
+    prove insides.has(inside)
+    prove other == inside + [Boat { ..outermost, delay: last.delay }]
+    prove List.filled_by(
+      window_hours + 1,
+      delay => inside + [Boat { ..outermost, delay }],
+    )[last.delay] == other
+  }
+
+  whole
 }
 
 // The next three functions go by the boats' exact hours, so give them an outcome and not the raft.
@@ -90,6 +159,8 @@ fn lost_as_it_leaves(inner: Boat, outer: Boat) -> Int {
 // The newcomer's own place is the one just past the raft's end.
 fn costs_thanks(outcome: [Boat], newcomer: Boat, woken: [Text], place: Size) -> Bool {
   require place <= outcome.size
+
+  claim result == loses_thanks(outcome, newcomer, woken, place)
 
   if place == outcome.size {
     return outcome.any(inner => lost_as_it_leaves(inner, newcomer) > 0)
@@ -103,6 +174,8 @@ fn costs_thanks(outcome: [Boat], newcomer: Boat, woken: [Text], place: Size) -> 
 }
 
 fn cost(outcome: [Boat], newcomer: Boat, tonight: Night, woken: [Text]) -> Int {
+  claim result == goodwill_lost(outcome, newcomer, tonight, woken)
+
   var total = outcome.sum(inner => {
     crossings_cost(inner, newcomer, tonight) + lost_as_it_leaves(inner, newcomer)
   })
@@ -125,12 +198,50 @@ pub data Quote {
 
 // `woken` names the boats in the raft whose crews have been woken already.
 pub fn quote(raft: [Boat], newcomer: Boat, tonight: Night, woken: [Text]) -> Quote {
+  // Whenever the boats really leave, the cost is in the range.
+  claim result.least <= goodwill_lost(raft, newcomer, tonight, woken) <= result.most
+
+  // It would be at any other hours, too.
+  claim every other: List<Boat> {
+    if look_alike(other, raft) {
+      result.least <= goodwill_lost(other, prompt(newcomer), tonight, woken)
+        and goodwill_lost(other, tardy(newcomer), tonight, woken) <= result.most
+    }
+  }
+
+  // Both ends of the range can happen.
+  claim any other: List<Boat> {
+    look_alike(other, raft)
+      and goodwill_lost(other, prompt(newcomer), tonight, woken) == result.least
+  }
+
+  claim any other: List<Boat> {
+    look_alike(other, raft) and goodwill_lost(other, tardy(newcomer), tonight, woken) == result.most
+  }
+
+  // Thanks that will be lost are at risk, and so are just those that could be.
+  claim result.risks_thanks.size == raft.size + 1
+  claim every place, is_at_risk in result.risks_thanks {
+    if loses_thanks(raft, newcomer, woken, place) { is_at_risk }
+  }
+
+  claim every place, is_at_risk in result.risks_thanks {
+    is_at_risk == any other: List<Boat> {
+      look_alike(other, raft) and loses_thanks(other, tardy(newcomer), woken, place)
+    }
+  }
+
   // It never costs less for the newcomer to stay later. But a boat inside that leaves earlier may
   // wake a crew whose thanks the newcomer would have cost, so all of their hours have to be tried.
   (early, late) = (Boat { ..newcomer, delay: 0 }, Boat { ..newcomer, delay: window_hours })
   possible = outcomes(raft)
   least = possible.map(outcome => cost(outcome, early, tonight, woken)).min()
   most = possible.map(outcome => cost(outcome, late, tonight, woken)).max()
+
+  proof later_costs_no_less(raft, early, newcomer, tonight, woken)
+  proof later_costs_no_less(raft, newcomer, late, tonight, woken)
+  prove look_alike(raft, raft)
+  prove possible.has(raft)
   Quote {
     least: least else panic("every raft has an outcome"),
     most: most else panic("every raft has an outcome"),
@@ -138,4 +249,24 @@ pub fn quote(raft: [Boat], newcomer: Boat, tonight: Night, woken: [Text]) -> Quo
       possible.any(outcome => costs_thanks(outcome, late, woken, place))
     }),
   }
+}
+
+// A quote gives away nothing about when any boat will really leave.
+pub proof fn quote_keeps_the_secret(
+  raft: [Boat],
+  other: [Boat],
+  newcomer: Boat,
+  tonight: Night,
+  woken: [Text],
+) {
+  require look_alike(raft, other)
+
+  claim quote(raft, newcomer, tonight, woken) == quote(other, prompt(newcomer), tonight, woken)
+
+  spec one = quote(raft, newcomer, tonight, woken)
+  spec two = quote(other, prompt(newcomer), tonight, woken)
+  prove one.least == two.least
+  prove one.most == two.most
+  prove every place in 0..raft.size + 1 { one.risks_thanks[place] == two.risks_thanks[place] }
+  prove one.risks_thanks == two.risks_thanks
 }

@@ -274,6 +274,8 @@ fn Game.has_woken(self, boat: Boat) -> Bool { @log.any(entry => entry.event.woke
 
 // The names of the boats in a raft whose crews have no thanks left to give.
 pub fn Game.woken(self, berth: Berth) -> List<Text> {
+  claim every boat in @raft(berth).boats { result.has(boat.name) != slept_well(@log, boat.name) }
+
   @raft(berth).boats.filter(boat => @has_woken(boat)).map(boat => boat.name)
 }
 
