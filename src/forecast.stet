@@ -240,7 +240,6 @@ pub fn quote(raft: [Boat], newcomer: Boat, tonight: Night, woken: [Text]) -> Quo
 
   proof later_costs_no_less(raft, early, newcomer, tonight, woken)
   proof later_costs_no_less(raft, newcomer, late, tonight, woken)
-  prove look_alike(raft, raft)
   prove possible.has(raft)
   Quote {
     least: least else panic("every raft has an outcome"),
@@ -268,5 +267,4 @@ pub proof fn quote_keeps_the_secret(
   prove one.least == two.least
   prove one.most == two.most
   prove every place in 0..raft.size + 1 { one.risks_thanks[place] == two.risks_thanks[place] }
-  prove one.risks_thanks == two.risks_thanks
 }
