@@ -19,10 +19,10 @@
 - Each raft has one depth, which doesn't change along it or with the tide.
 - Only a crew that has gone to bed complains of a crossing.
 - Early means before 8am, for every crew.
-- A boat that's sent away doesn't complain. Only its fee is lost.
+- A boat that's sent away doesn't complain. It pays no fee, and gives no thanks.
 - Every early departure costs each crew that it wakes the hours until 8, even a crew that leaves sooner or was woken before.
 - Boats of equal weight may lie in either order, and a boat may draw exactly the depth that there is.
-- A quote compares a berth with a raft that the boat would have to itself, even if no raft is empty. Sending the boat away also forgoes its crew's thanks.
+- A quote compares a berth with a raft that the boat would have to itself, even if no raft is empty.
 - Both ends of a forecast's range can happen, though a number between them may not.
 - Boats that leave in the same hour go outermost first, so they don't wake each other.
 - A crew complains of every crossing or departure that wakes it, even if another already has that night.
