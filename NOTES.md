@@ -1,7 +1,7 @@
 # Notes
 
 ## Open questions
-- **What does a berth cost if I'm dismissed before its boat leaves?** The quote is for the whole stay. A week that ends early charges only the nights that were played, and the crews that are still there never give thanks, so the berth may have cost less than its quote's least.
+None.
 
 ## Rules that must always hold
 1. A boat never lies outside a lighter one.
@@ -9,13 +9,19 @@
 3. When a boat leaves, the others close up in the same order, and no other boat moves or goes missing.
 4. Every complaint names the crossing or departure that caused it, and comes from a crew that it really woke.
 5. A crew crosses every deck between its own and the dock, and an early departure wakes everyone farther out.
-6. I'm never misled: a boat leaves within the hours that it gave, a berth costs what the forecast said, and the advice about it comes true. If no more boats come, a berth costs goodwill within its quote, thanks included.
+6. I'm never misled: a boat leaves within the hours that it gave, a berth costs what the forecast said, and the advice about it comes true. At any place, if no more boats come and her stay is played out, a berth costs goodwill within its quote, thanks included.
 7. I'm never stuck: a boat that fits is always accepted, and the week can always be played to its end.
 8. No key that closes a page or a report also places a boat or sends one away.
 9. At any size, q asks before it ends a week that's under way.
+10. Slipping a boat in never changes the order of the others.
+11. A night's discounts are exactly the dollars that I was shown for that evening's moves, and no boat gets more than $10 off a night.
 
 ## Other rules
-- An arrival ties to the outside of a raft, never into the middle. Up to three boats wait at once, and the player takes them in any order.
+- Up to three boats wait at once, and the player takes them in any order.
+- An arrival may take any place with no lighter boat inside her and no heavier one outside. A raft refuses her only as too shallow or full.
+- She's first offered the outermost such place. The offer starts afresh when another boat or raft is selected, but not when a key selects the same one again, a page is opened or the terminal is resized.
+- A shifted boat gets $10 off that night's fee, once however often she's shifted that evening. Shifting wakes nobody, and costs no thanks.
+- Discounts come off at nightfall, and aren't in the logbook until then. They open the night's log in the order that the boats were first shifted, each with the arrival that she was first shifted for.
 - Each raft has one depth, which doesn't change along it or with the tide.
 - Only a crew that has gone to bed complains of a crossing.
 - Early means before 8am, for every crew.
@@ -23,12 +29,14 @@
 - Every early departure costs each crew that it wakes the hours until 8, even a crew that leaves sooner or was woken before.
 - Boats of equal weight may lie in either order, and a boat may draw exactly the depth that there is.
 - A quote compares a berth with a raft that the boat would have to itself, even if no raft is empty.
-- Both ends of a forecast's range can happen, though a number between them may not.
+- A quote is for the whole stay, and a week that's cut short may charge less.
+- Both ends of a forecast's range can happen, though a number between them may not. With boats on both sides of her, the advice's figures may add up to a wider range of sleep than can happen, since she leaves at just one hour.
 - Boats that leave in the same hour go outermost first, so they don't wake each other.
 - A crew complains of every crossing or departure that wakes it, even if another already has that night.
 - Night falls as soon as the evening's last boat is dealt with. Every boat that's tied up then pays for that night.
-- A boat stays for one to three nights, and all have gone by the second Monday. Once it's tied up, it can't be moved.
+- A boat stays for one to three nights, and all have gone by the second Monday. Once it's tied up, it only moves to close up or to let an arrival in.
 - Goodwill has no ceiling, and may dip below zero in the night. It's judged only in the morning, including the last one.
 - A week's visitors, and the hours when they really leave, are fixed by its number before any is placed. Heavy boats and anglers tend to leave early.
+- Dockhand starts at 1,400, Berthing Master at 2,000, Harbormaster at 2,500 and Harbor Legend at 2,800.
 - A week is under way from when its first boat is dealt with until its final accounts.
 - While the terminal is smaller than 80 by 24, the game is paused. The question before quitting can still be asked and answered, even where its words don't fit, and it stays up through a change of size.
