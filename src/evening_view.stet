@@ -54,6 +54,10 @@ fn berth_column(game: Game, berth: Berth, boat: Boat, is_selected: Bool) {
   })
 }
 
+fn quote_for(game: Game, berth: Berth, boat: Boat, place: Size) -> Quote {
+  forecast.quote(game.raft(berth).with_boat(boat, place), place, game.night, game.woken(berth))
+}
+
 fn verdict(game: Game, berth: Berth, boat: Boat) -> (Text, Style) {
   proved require boat.last_night >= game.night
 
@@ -66,15 +70,14 @@ fn verdict(game: Game, berth: Berth, boat: Boat) -> (Text, Style) {
 
   // A boat that fits is quoted the forecast for this raft.
   claim if has_room_for(game.raft(berth), boat) {
-    Quote { least: low, most: high, .. } =
-      forecast.quote(game.raft(berth).boats, boat, game.night, game.woken(berth))
+    Quote { least: low, most: high, .. } = quote_for(game, berth, boat, game.raft(berth).boats.size)
     result.0 == if high == 0 { "all quiet" } else { "costs {words.range(low, high)}" }
   }
 
   raft = game.raft(berth)
   if raft.refusal(boat) is some(reason) { return (words.short_refusal(reason), styles.bad) }
 
-  Quote { least, most, .. } = forecast.quote(raft.boats, boat, game.night, game.woken(berth))
+  Quote { least, most, .. } = quote_for(game, berth, boat, raft.boats.size)
   if most == 0 {
     ("all quiet", styles.good)
   } else {
@@ -133,7 +136,10 @@ fn advice(game: Game, berth: Berth, boat: Boat) -> List<Run> {
     return [Run { text, style: styles.good }]
   }
 
-  quote = forecast.quote(raft.boats, boat, game.night, game.woken(berth))
-  if words.thanks_at_stake(quote, raft.boats, boat) is some(text) { troubles.push(text) }
+  quote = quote_for(game, berth, boat, raft.boats.size)
+  if words.thanks_at_stake(quote, raft.with_boat(boat, raft.boats.size)) is some(text) {
+    troubles.push(text)
+  }
+
   troubles.map(text => Run { text, style: styles.risky })
 }

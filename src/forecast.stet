@@ -1,5 +1,5 @@
-// What it would cost in goodwill to tie a boat to the outside of a raft, going only by what the
-// crews have said.
+// What it would cost in goodwill to tie a boat at some place in a raft, going only by what the
+// crews have said. Here a raft is the boats as they would then lie, and `newcomer` is her place.
 import ./boat { Boat, Hour, Night, window_hours }
 import ./event { lost_to_crossing, lost_to_departure }
 
@@ -20,12 +20,12 @@ pub spec fn lost_between(inner: Boat, outer: Boat, tonight: Night) -> Int {
 spec fn prompt(boat: Boat) -> Boat { Boat { ..boat, delay: 0 } }
 spec fn tardy(boat: Boat) -> Boat { Boat { ..boat, delay: window_hours } }
 
-// The hours of sleep that would be lost between the newcomer and one boat inside it, over their
-// whole stay. Closing up keeps the order, so no other boat can change this.
+// The hours of sleep that would be lost between two boats, over their whole stay. Closing up and
+// slipping in both keep the order, so no other boat can change this.
 pub data Clash {
-  // By the inner crew, as the newcomer's crew comes home.
+  // By the inner crew, as the outer one comes home.
   crossings: Int,
-  // By the newcomer's crew, as the inner boat leaves.
+  // By the outer crew, as the inner boat leaves.
   least_departure: Int,
   most_departure: Int,
 }
@@ -33,15 +33,15 @@ pub data Clash {
 pub fn Clash.least(self) -> Int { @crossings + @least_departure }
 pub fn Clash.most(self) -> Int { @crossings + @most_departure }
 
-pub fn clash(inner: Boat, newcomer: Boat, tonight: Night) -> Clash {
-  claim result.least() <= lost_between(inner, newcomer, tonight) <= result.most()
-  claim result.least() == lost_between(tardy(inner), prompt(newcomer), tonight)
-  claim result.most() == lost_between(prompt(inner), tardy(newcomer), tonight)
+pub fn clash(inner: Boat, outer: Boat, tonight: Night) -> Clash {
+  claim result.least() <= lost_between(inner, outer, tonight) <= result.most()
+  claim result.least() == lost_between(tardy(inner), prompt(outer), tonight)
+  claim result.most() == lost_between(prompt(inner), tardy(outer), tonight)
 
   Clash {
-    crossings: crossings_cost(inner, newcomer, tonight),
-    least_departure: departure_cost(inner, inner.latest(), newcomer, newcomer.earliest),
-    most_departure: departure_cost(inner, inner.earliest, newcomer, newcomer.latest()),
+    crossings: crossings_cost(inner, outer, tonight),
+    least_departure: departure_cost(inner, inner.latest(), outer, outer.earliest),
+    most_departure: departure_cost(inner, inner.earliest, outer, outer.latest()),
   }
 }
 
@@ -55,65 +55,61 @@ fn departure_cost(inner: Boat, inner_hour: Hour, outer: Boat, outer_hour: Hour) 
   if is_still_there { lost_to_departure(inner_hour) } else { 0 }
 }
 
-// Over a whole raft, the clashes add up to the least and the most sleep that the berth can cost.
-pub proof fn sleep_adds_up(raft: [Boat], newcomer: Boat, tonight: Night) {
-  spec least = raft.sum(inner => clash(inner, newcomer, tonight).least())
-  spec most = raft.sum(inner => clash(inner, newcomer, tonight).most())
+// The clashes with the boats inside her add up to the least and the most sleep that those can cost.
+pub proof fn sleep_adds_up_inside(inside: [Boat], boat: Boat, tonight: Night) {
+  spec least = inside.sum(inner => clash(inner, boat, tonight).least())
+  spec most = inside.sum(inner => clash(inner, boat, tonight).most())
 
   // Whenever the boats really leave, the sleep that's lost is in the range.
-  claim least <= raft.sum(inner => lost_between(inner, newcomer, tonight)) <= most
+  claim least <= inside.sum(inner => lost_between(inner, boat, tonight)) <= most
 
   // Both ends of the range can happen. Neither depends on when a boat will really leave.
-  claim least == raft.sum(inner => lost_between(tardy(inner), prompt(newcomer), tonight))
-  claim most == raft.sum(inner => lost_between(prompt(inner), tardy(newcomer), tonight))
+  claim least == inside.sum(inner => lost_between(tardy(inner), prompt(boat), tonight))
+  claim most == inside.sum(inner => lost_between(prompt(inner), tardy(boat), tonight))
+}
+
+// So do those with the boats outside her, but there it's her leaving early that costs the most.
+pub proof fn sleep_adds_up_outside(boat: Boat, outside: [Boat], tonight: Night) {
+  spec least = outside.sum(outer => clash(boat, outer, tonight).least())
+  spec most = outside.sum(outer => clash(boat, outer, tonight).most())
+
+  claim least <= outside.sum(outer => lost_between(boat, outer, tonight)) <= most
+  claim least == outside.sum(outer => lost_between(tardy(boat), prompt(outer), tonight))
+  claim most == outside.sum(outer => lost_between(prompt(boat), tardy(outer), tonight))
 }
 
 // A clash gives away nothing about when a boat will really leave.
-pub proof fn keeps_the_secret(inner: Boat, newcomer: Boat, tonight: Night) {
-  claim clash(inner, newcomer, tonight)
-    == clash(Boat { ..inner, delay: 0 }, Boat { ..newcomer, delay: 0 }, tonight)
+pub proof fn keeps_the_secret(inner: Boat, outer: Boat, tonight: Night) {
+  claim clash(inner, outer, tonight)
+    == clash(Boat { ..inner, delay: 0 }, Boat { ..outer, delay: 0 }, tonight)
 }
 
-// True if the crew at `place` will be woken from tonight on, by any other boat in the raft.
-spec fn will_be_woken(raft: [Boat], place: Int) -> Bool {
+// True if the boat at `at` will wake the crew at `place`, from tonight on.
+spec fn will_wake(raft: [Boat], at: Int, place: Int) -> Bool {
+  other = raft.get(at) else return false
   sleeper = raft.get(place) else return false
-  any at, other in raft {
-    if at < place {
-      other.leaves_at() < 8
-        and (other.last_night, other.leaves_at()) < (sleeper.last_night, sleeper.leaves_at())
-    } else {
-      other.crew.bedtime > sleeper.crew.bedtime
-    }
+  if at < place {
+    other.leaves_at() < 8
+      and (other.last_night, other.leaves_at()) < (sleeper.last_night, sleeper.leaves_at())
+  } else {
+    other.crew.bedtime > sleeper.crew.bedtime
   }
 }
 
-// True if the crew at `place` would give thanks were the newcomer alone, and won't if it's tied on.
-spec fn loses_thanks(raft: [Boat], newcomer: Boat, woken: [Text], place: Int) -> Bool {
-  has_none = raft.get(place) is some(boat) and (woken.has(boat.name) or will_be_woken(raft, place))
-  not has_none and will_be_woken(raft + [newcomer], place)
+// True if the crew at `place` would give thanks were the newcomer alone, and won't if she's here.
+spec fn loses_thanks(raft: [Boat], newcomer: Int, woken: [Text], place: Int) -> Bool {
+  sleeper = raft.get(place) else return false
+  is_woken_anyway = any at in 0..raft.size { at != newcomer and will_wake(raft, at, place) }
+  has_none = place != newcomer and (woken.has(sleeper.name) or is_woken_anyway)
+  not has_none and any at in 0..raft.size { will_wake(raft, at, place) }
 }
 
-// The goodwill that will really be lost by tying the newcomer on, if no more boats come.
-pub spec fn goodwill_lost(raft: [Boat], newcomer: Boat, tonight: Night, woken: [Text]) -> Int {
-  raft.sum(inner => lost_between(inner, newcomer, tonight))
-    + range_list(0, raft.size + 1).count(place => loses_thanks(raft, newcomer, woken, place))
-}
-
-// It never costs less for the newcomer to stay later.
-proof fn later_costs_no_less(
-  raft: [Boat],
-  sooner: Boat,
-  later: Boat,
-  tonight: Night,
-  woken: [Text],
-) {
-  require prompt(sooner) == prompt(later), sooner.delay <= later.delay
-
-  claim every place in 0..raft.size + 1 {
-    if loses_thanks(raft, sooner, woken, place) { loses_thanks(raft, later, woken, place) }
-  }
-
-  claim goodwill_lost(raft, sooner, tonight, woken) <= goodwill_lost(raft, later, tonight, woken)
+// The goodwill that will really be lost by having the newcomer here, if no more boats come.
+spec fn goodwill_lost(raft: [Boat], newcomer: Int, tonight: Night, woken: [Text]) -> Int {
+  boat = raft.get(newcomer) else return 0
+  raft[..newcomer].sum(inner => lost_between(inner, boat, tonight))
+    + raft[newcomer + 1..].sum(outer => lost_between(boat, outer, tonight))
+    + range_list(0, raft.size).count(place => loses_thanks(raft, newcomer, woken, place))
 }
 
 // True if these are the same boats, apart from when they really leave.
@@ -151,36 +147,56 @@ fn outcomes(raft: [Boat]) -> List<List<Boat>> {
   whole
 }
 
-// The next three functions go by the boats' exact hours, so give them an outcome and not the raft.
+// The next five functions go by the boats' exact hours, so give them an outcome and not the raft.
 fn lost_as_it_leaves(inner: Boat, outer: Boat) -> Int {
   departure_cost(inner, inner.leaves_at(), outer, outer.leaves_at())
 }
 
-// The newcomer's own place is the one just past the raft's end.
-fn costs_thanks(outcome: [Boat], newcomer: Boat, woken: [Text], place: Size) -> Bool {
-  require place <= outcome.size
+fn sleep_cost(inner: Boat, outer: Boat, tonight: Night) -> Int {
+  crossings_cost(inner, outer, tonight) + lost_as_it_leaves(inner, outer)
+}
+
+fn wakes(outcome: [Boat], at: Size, place: Size) -> Bool {
+  require at < outcome.size, place < outcome.size
+
+  claim result == will_wake(outcome, at, place)
+
+  if at < place {
+    lost_as_it_leaves(outcome[at], outcome[place]) > 0
+  } else {
+    lost_to_crossing(outcome[place], outcome[at]) > 0
+  }
+}
+
+fn costs_thanks(outcome: [Boat], newcomer: Size, woken: [Text], place: Size) -> Bool {
+  require newcomer < outcome.size, place < outcome.size
 
   claim result == loses_thanks(outcome, newcomer, woken, place)
 
-  if place == outcome.size {
-    return outcome.any(inner => lost_as_it_leaves(inner, newcomer) > 0)
+  is_hers = place == newcomer
+  if not is_hers and (not wakes(outcome, newcomer, place) or woken.has(outcome[place].name)) {
+    return false
   }
 
-  sleeper = outcome[place]
-  lost_to_crossing(sleeper, newcomer) > 0
-    and not woken.has(sleeper.name)
-    and not outcome[..place].any(inner => lost_as_it_leaves(inner, sleeper) > 0)
-    and not outcome[place + 1..].any(walker => lost_to_crossing(sleeper, walker) > 0)
+  // If another boat wakes this crew, that costs her own thanks, but spares her the blame for
+  // theirs.
+  for at in 0..outcome.size {
+    if at != newcomer and wakes(outcome, at, place) { return is_hers }
+  }
+
+  not is_hers
 }
 
-fn cost(outcome: [Boat], newcomer: Boat, tonight: Night, woken: [Text]) -> Int {
+fn cost(outcome: [Boat], newcomer: Size, tonight: Night, woken: [Text]) -> Int {
+  require newcomer < outcome.size
+
   claim result == goodwill_lost(outcome, newcomer, tonight, woken)
 
-  var total = outcome.sum(inner => {
-    crossings_cost(inner, newcomer, tonight) + lost_as_it_leaves(inner, newcomer)
-  })
+  boat = outcome[newcomer]
+  var total = outcome[..newcomer].sum(inner => sleep_cost(inner, boat, tonight))
+    + outcome[newcomer + 1..].sum(outer => sleep_cost(boat, outer, tonight))
 
-  for place in 0..outcome.size + 1 {
+  for place in 0..outcome.size {
     if costs_thanks(outcome, newcomer, woken, place) { total += 1 }
   }
 
@@ -192,60 +208,56 @@ fn cost(outcome: [Boat], newcomer: Boat, tonight: Night, woken: [Text]) -> Int {
 pub data Quote {
   least: Int,
   most: Int,
-  // For each boat from the dock outward, and then the newcomer, whether its thanks could be lost.
+  // For each boat from the dock outward, the newcomer included, whether its thanks could be lost.
   risks_thanks: List<Bool>,
 }
 
 // `woken` names the boats in the raft whose crews have been woken already.
-pub fn quote(raft: [Boat], newcomer: Boat, tonight: Night, woken: [Text]) -> Quote {
+pub fn quote(raft: [Boat], newcomer: Size, tonight: Night, woken: [Text]) -> Quote {
+  require newcomer < raft.size
+
   // Whenever the boats really leave, the cost is in the range.
   claim result.least <= goodwill_lost(raft, newcomer, tonight, woken) <= result.most
 
   // It would be at any other hours, too.
   claim every other: List<Boat> {
     if look_alike(other, raft) {
-      result.least <= goodwill_lost(other, prompt(newcomer), tonight, woken)
-        and goodwill_lost(other, tardy(newcomer), tonight, woken) <= result.most
+      result.least <= goodwill_lost(other, newcomer, tonight, woken) <= result.most
     }
   }
 
   // Both ends of the range can happen.
   claim any other: List<Boat> {
-    look_alike(other, raft)
-      and goodwill_lost(other, prompt(newcomer), tonight, woken) == result.least
+    look_alike(other, raft) and goodwill_lost(other, newcomer, tonight, woken) == result.least
   }
 
   claim any other: List<Boat> {
-    look_alike(other, raft) and goodwill_lost(other, tardy(newcomer), tonight, woken) == result.most
+    look_alike(other, raft) and goodwill_lost(other, newcomer, tonight, woken) == result.most
   }
 
   // Thanks that will be lost are at risk, and so are just those that could be.
-  claim result.risks_thanks.size == raft.size + 1
+  claim result.risks_thanks.size == raft.size
   claim every place, is_at_risk in result.risks_thanks {
     if loses_thanks(raft, newcomer, woken, place) { is_at_risk }
   }
 
   claim every place, is_at_risk in result.risks_thanks {
     is_at_risk == any other: List<Boat> {
-      look_alike(other, raft) and loses_thanks(other, tardy(newcomer), woken, place)
+      look_alike(other, raft) and loses_thanks(other, newcomer, woken, place)
     }
   }
 
-  // It never costs less for the newcomer to stay later. But a boat inside that leaves earlier may
-  // wake a crew whose thanks the newcomer would have cost, so all of their hours have to be tried.
-  (early, late) = (Boat { ..newcomer, delay: 0 }, Boat { ..newcomer, delay: window_hours })
+  // Every boat's hours have to be tried. By leaving earlier, the newcomer may escape one boat and
+  // wake another, and another boat may wake a crew whose thanks she would have cost.
   possible = outcomes(raft)
-  least = possible.map(outcome => cost(outcome, early, tonight, woken)).min()
-  most = possible.map(outcome => cost(outcome, late, tonight, woken)).max()
+  costs = possible.map(outcome => cost(outcome, newcomer, tonight, woken))
 
-  proof later_costs_no_less(raft, early, newcomer, tonight, woken)
-  proof later_costs_no_less(raft, newcomer, late, tonight, woken)
   prove possible.has(raft)
   Quote {
-    least: least else panic("every raft has an outcome"),
-    most: most else panic("every raft has an outcome"),
-    risks_thanks: List.filled_by(raft.size + 1, place => {
-      possible.any(outcome => costs_thanks(outcome, late, woken, place))
+    least: costs.min() else panic("every raft has an outcome"),
+    most: costs.max() else panic("every raft has an outcome"),
+    risks_thanks: List.filled_by(raft.size, place => {
+      possible.any(outcome => costs_thanks(outcome, newcomer, woken, place))
     }),
   }
 }
@@ -254,17 +266,17 @@ pub fn quote(raft: [Boat], newcomer: Boat, tonight: Night, woken: [Text]) -> Quo
 pub proof fn quote_keeps_the_secret(
   raft: [Boat],
   other: [Boat],
-  newcomer: Boat,
+  newcomer: Size,
   tonight: Night,
   woken: [Text],
 ) {
-  require look_alike(raft, other)
+  require look_alike(raft, other), newcomer < raft.size
 
-  claim quote(raft, newcomer, tonight, woken) == quote(other, prompt(newcomer), tonight, woken)
+  claim quote(raft, newcomer, tonight, woken) == quote(other, newcomer, tonight, woken)
 
   spec one = quote(raft, newcomer, tonight, woken)
-  spec two = quote(other, prompt(newcomer), tonight, woken)
+  spec two = quote(other, newcomer, tonight, woken)
   prove one.least == two.least
   prove one.most == two.most
-  prove every place in 0..raft.size + 1 { one.risks_thanks[place] == two.risks_thanks[place] }
+  prove every place in 0..raft.size { one.risks_thanks[place] == two.risks_thanks[place] }
 }

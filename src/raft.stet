@@ -42,6 +42,17 @@ pub fn Raft.refusal(self, boat: Boat) -> Refusal? {
   none
 }
 
+// The boats as they would lie with this one at `place`, and those from there on shifted out.
+pub fn Raft.with_boat(self, boat: Boat, place: Size) -> List<Boat> {
+  require place <= @boats.size
+
+  claim result == @boats[..place] + [boat] + @boats[place..]
+
+  var boats = copy @boats
+  boats.insert(place, boat)
+  boats
+}
+
 pub fn Raft.tie(edit self, boat: Boat) {
   claim succeeds == has_room_for(old self, boat)
   claim @boats == if succeeds { old @boats + [boat] } else { old @boats }

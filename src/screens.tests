@@ -139,7 +139,7 @@ fn judgment(game: Game, berth: Berth, boat: Boat) -> (Text, List<Text>) {
     entry.event.complaints.map(complaint => entry.event.boats[complaint.place].name)
   })
 
-  quoted = quote(raft, boat, game.night, woken)
+  quoted = quote(raft + [boat], raft.size, game.night, woken)
   var at_stake = List<Text>()
   for place, is_at_stake in quoted.risks_thanks {
     if is_at_stake { at_stake.push(raft.get(place)?.name else boat.name) }

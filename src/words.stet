@@ -60,9 +60,9 @@ pub fn clash(clash: Clash, inner: Boat) -> Text? {
 }
 
 // Returns none if no thanks are at stake. It has to fit on one line with five of the longest names.
-pub fn thanks_at_stake(quote: Quote, raft: [Boat], newcomer: Boat) -> Text? {
+pub fn thanks_at_stake(quote: Quote, raft: [Boat]) -> Text? {
   var names = List<Text>()
-  for place, boat in raft + [newcomer] {
+  for place, boat in raft {
     if quote.risks_thanks[place] { names.push(boat.name) }
   }
 
