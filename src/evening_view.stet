@@ -10,7 +10,7 @@ import ./raft { has_room_for, max_boats }
 import ./styles
 import ./words
 
-// One for each boat inside, and one for the thanks. The first is left blank if it can be spared.
+// One for each other boat, and one for the thanks. The first is left blank if it can be spared.
 const advice_rows = max_boats
 
 pub fn show(edit app: App) {
@@ -129,8 +129,12 @@ fn advice(game: Game, berth: Berth, boat: Boat) -> List<Run> {
     return [why, Run { text: "No raft can take {boat.name} tonight. Press x to send the boat on." }]
   }
 
-  var troubles =
-    raft.boats.filter_map(inner => words.clash(forecast.clash(inner, boat, game.night), inner))
+  clashes = raft.boats.map(inner => (forecast.clash(inner, boat, game.night), inner, boat))
+  var troubles = clashes.flat_map(((clash, inner, outer)) => words.clash(clash, inner, outer))
+  if troubles.size >= advice_rows {
+    troubles = clashes.flat_map(((clash, inner, outer)) => words.brief_clash(clash, inner, outer))
+  }
+
   if troubles.is_empty() {
     text = "{boat.name} wouldn't wake anyone who's here now, or be woken by them."
     return [Run { text, style: styles.good }]

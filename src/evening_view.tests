@@ -7,34 +7,30 @@ import ./samples
 type FirstNights = Night where it <= 1
 data Visit { crew: Crew, last_night: FirstNights, earliest: WindowStart, delay: Delay }
 
-// The least and the most that a line of advice says will be lost. That's nothing if it has no cost.
-fn quoted(line: Str) -> (Int, Int) {
-  var least = 0, most = 0
-  for part in line.split_text("(costs ").list()[1..] {
-    (low, high) = part.cut(')').0.cut('-')
-    least += low.to_int() else panic("{line} has no number")
-    most += (high else low).to_int() else panic("{line} has no number")
-  }
-
-  (least, most)
-}
-
-// The sleep that was lost by one crew because of another, where both are among these boats.
-fn lost_among(game: Game, one: [Text], other: [Text]) -> Int {
+// The sleep that one boat cost another's crew.
+fn lost_to(game: Game, waker: Str, sleeper: Str) -> Int {
   game.log.sum(entry => entry.event.complaints.sum(complaint => {
-    (mover, guest) = (entry.event.mover().name, entry.event.boats[complaint.place].name)
-    is_theirs = (one.has(mover) and other.has(guest)) or (one.has(guest) and other.has(mover))
+    is_theirs =
+      entry.event.mover().name == waker and entry.event.boats[complaint.place].name == sleeper
     if is_theirs { complaint.hours_lost } else { 0 }
   }))
 }
 
-// A line that begins with a boat's name is about that boat and the newcomer, and one that begins
-// with the newcomer's is about it and all the rest. Any other line speaks for the whole raft.
-fn lost_by(line: Str, game: Game, inside: [Text], newcomer: Text) -> Int {
-  subject = "{line.cut(' ').0}"
-  if inside.has(subject) { return lost_among(game, [subject], [newcomer]) }
-  if subject == newcomer { return lost_among(game, inside, [newcomer]) }
-  lost_among(game, inside, inside + [newcomer])
+// The least and the most sleep that the advice says one boat will cost another's crew. The first
+// boat in a line wakes the second, and if there's a second figure, it's for the other way around.
+fn advised(lines: [Text], waker: Str, sleeper: Str) -> (Int, Int) {
+  for line in lines {
+    if not line.contains(waker) or not line.contains(sleeper) { continue }
+
+    figure = line.split('(').get(if line.starts_with(waker) { 1 } else { 2 }) else continue
+    (low, high) = figure.cut(')').0.trim_prefix("costs ").cut('-')
+    return (
+      low.to_int() else panic("{line} has no number"),
+      (high else low).to_int() else panic("{line} has no number"),
+    )
+  }
+
+  (0, 0)
 }
 
 fn advice_on(screen: Str) -> List<Text> {
@@ -56,12 +52,14 @@ test "every line of advice about sleep comes true" (visits: [Visit; 5]) {
 
   // Play both nights, unless the first one ends the week.
   _ = player.press("  \rx ")
-  names = raft.map(each => each.name)
-  for line in lines {
-    (least, most) = quoted(line)
-    lost = lost_by(line, player.app.game, names[..size], names[size])
-    expect lost <= most
-    if player.app.game.phase is not :over { expect lost >= least }
+  newcomer = raft[size].name
+  for other in raft[..size] {
+    for (waker, sleeper) in [(newcomer, other.name), (other.name, newcomer)] {
+      (least, most) = advised(lines, waker, sleeper)
+      lost = lost_to(player.app.game, waker, sleeper)
+      expect lost <= most
+      if player.app.game.phase is not :over { expect lost >= least }
+    }
   }
 }
 
@@ -86,27 +84,27 @@ fn check_quote(week: Seed, keys: Str, quote: Str, lines: [Text]) {
 
 test "the newcomer's own thanks count too" {
   check_quote(11, " ", "costs 0-2", [
-    "Dunlin leaves Tue 7-9am (costs 0-1).",
+    "Dunlin leaves Tue 7-9am and may wake Calypso (costs 0-1).",
     "Thanks at stake: Calypso.",
   ])
 }
 
 test "a crew that another boat wakes anyway has no thanks to lose" {
   check_quote(199, " ", "costs 4", [
-    "Fulmar is in bed by 11pm (costs 3).",
+    "Daydream's crew crosses at 12am and wakes Fulmar (costs 3).",
     "Thanks at stake: Fulmar.",
   ])
   check_quote(199, "  ", "costs 4", [
-    "Fulmar is in bed by 11pm (costs 2).",
-    "Daydream is in bed by 12am (costs 1).",
+    "Harriet's crew crosses at 1am and wakes Fulmar (costs 2).",
+    "Harriet's crew crosses at 1am and wakes Daydream (costs 1).",
     "Thanks at stake: Daydream.",
   ])
 }
 
 test "the sleep and the thanks are counted at the same hours" {
   check_quote(129, "  ", "costs 4-8", [
-    "Puffin leaves Wed 5-7am (costs 0-3).",
-    "Gladys is in bed by 9pm (costs 4).",
+    "Puffin leaves Wed 5-7am and may wake Marguerite (costs 0-3).",
+    "Marguerite's crew crosses at 11pm and wakes Gladys (costs 4).",
     "Thanks at stake: Gladys, Marguerite.",
   ])
 }
@@ -114,10 +112,13 @@ test "the sleep and the thanks are counted at the same hours" {
 test "a crew that was woken on an earlier night has no thanks to lose" {
   to_tuesday = "  xxx \r"
   check_quote(3, to_tuesday, "costs 8-10", [
-    "Overdraft is in bed by 10pm (costs 6) and leaves Thu 5-7am (costs 1-3).",
+    "Grebe's crew crosses at 1am and wakes Overdraft (costs 6).",
+    "Overdraft leaves Thu 5-7am and wakes Grebe (costs 1-3).",
     "Thanks at stake: Grebe.",
   ])
-  check_quote(3, to_tuesday + down, "costs 1", ["Overdraft is in bed by 10pm (costs 1)."])
+  check_quote(3, to_tuesday + down, "costs 1", [
+    "Daydream's crew crosses at 11pm and wakes Overdraft (costs 1).",
+  ])
   check_quote(3, to_tuesday + down + down, "all quiet", [
     "Nimbus wouldn't wake anyone who's here now, or be woken by them.",
   ])
@@ -126,14 +127,15 @@ test "a crew that was woken on an earlier night has no thanks to lose" {
 test "all of the advice shows, with four boats inside and the longest names" {
   inside = ["Clementine", "Elbow Room", "Marguerite", "Sea Biscuit"]
   var player = playing(
-    inside.map(name => samples.boat(name, crew: :old_salts, last_night: 2, earliest: 4))
-      + [samples.boat("Tern Again", crew: :revelers, last_night: 2)]
+    inside.map(name => samples.boat(name, last_night: 2, earliest: 4))
+      + [samples.boat("Tern Again", crew: :revelers, last_night: 2, earliest: 4)]
       + ["A", "B", "C"].map(name => samples.boat(name))
   )
 
   screen = player.press("    ")
   expect screen.contains("and 1 more on the way in") and screen.lines()[23].contains("q quit")
   expect advice_on(screen)
-    == inside.map(name => "{name} is in bed by 10pm (costs 9) and leaves Thu 4-6am (costs 2-4).")
-      + ["Thanks at stake: Clementine, Elbow Room, Marguerite, Sea Biscuit, Tern Again."]
+    == inside.map(
+      name => "Tern Again's crossing wakes {name} (12), who may wake them leaving (0-4)."
+    ) + ["Thanks at stake: Clementine, Elbow Room, Marguerite, Sea Biscuit, Tern Again."]
 }

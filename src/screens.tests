@@ -130,7 +130,11 @@ fn judgment(game: Game, berth: Berth, boat: Boat) -> (Text, List<Text>) {
     return ("too heavy", [why])
   }
 
-  var troubles = raft.filter_map(inner => trouble(inner, boat, game))
+  var troubles = raft.flat_map(inner => trouble(inner, boat, game, false))
+  if troubles.size > 4 {
+    troubles = raft.flat_map(inner => trouble(inner, boat, game, true))
+  }
+
   if troubles.is_empty() {
     return ("all quiet", ["{boat.name} wouldn't wake anyone who's here now, or be woken by them."])
   }
@@ -149,17 +153,33 @@ fn judgment(game: Game, berth: Berth, boat: Boat) -> (Text, List<Text>) {
   (costs(quoted.least, quoted.most), troubles)
 }
 
-fn trouble(inner: Boat, boat: Boat, game: Game) -> Text? {
-  sleep = clash(inner, boat, game.night)
-  (least, most) = (sleep.least(), sleep.most())
-  if most == 0 { return none }
+fn trouble(inner: Boat, outer: Boat, game: Game, is_brief: Bool) -> List<Text> {
+  sleep = clash(inner, outer, game.night)
+  nights = min(inner.last_night, outer.last_night) - game.night + 1
+  crossings = nights * max(outer.crew.bedtime - inner.crew.bedtime, 0)
+  (least, most) = (sleep.least() - crossings, sleep.most() - crossings)
+  wakes = if least == 0 { "may wake" } else { "wakes" }
+  if is_brief and crossings > 0 and most > 0 {
+    hours = costs(least, most).trim_prefix("costs ")
+    return [
+      "{outer.name}'s crossing wakes {inner.name} ({crossings}), who {wakes} them leaving ({hours}).",
+    ]
+  }
 
-  nights = min(inner.last_night, boat.last_night) - game.night + 1
-  crossings = nights * max(boat.crew.bedtime - inner.crew.bedtime, 0)
-  sleeps = "is in bed by {clock(inner.crew.bedtime)} (costs {crossings})"
-  leaves = "leaves {window(inner)}am ({costs(least - crossings, most - crossings)})"
-  if crossings == most { return "{inner.name} {sleeps}." }
-  if crossings == 0 { "{inner.name} {leaves}." } else { "{inner.name} {sleeps} and {leaves}." }
+  var lines = List<Text>()
+  if crossings > 0 {
+    lines.push(
+      "{outer.name}'s crew crosses at {clock(outer.crew.bedtime)} and wakes {inner.name} (costs {crossings})."
+    )
+  }
+
+  if most > 0 {
+    lines.push(
+      "{inner.name} leaves {window(inner)}am and {wakes} {outer.name} ({costs(least, most)})."
+    )
+  }
+
+  lines
 }
 
 fn check_verdicts(screen: Str, app: App) {

@@ -68,13 +68,15 @@ test "a berth's cost is explained" {
   var player = playing([boat("Wren", earliest: 5), boat("Caper", crew: :band)])
   screen = player.press(" ")
   expect screen.contains("▲ costs 6-8 ▲") and screen.contains("Thanks at stake: Wren, Caper.")
-  expect screen.contains("Wren is in bed by 9pm (costs 3) and leaves Tue 5-7am (costs 1-3).")
+  expect screen.contains("Caper's crew crosses at 12am and wakes Wren (costs 3).")
+  expect screen.contains("Wren leaves Tue 5-7am and wakes Caper (costs 1-3).")
 }
 
 test "a berth that might cost goodwill isn't called quiet" {
   var player = playing([boat("Wren", earliest: 7), boat("Caper")])
   screen = player.press(" ")
-  expect screen.contains("▲ costs 0-2 ▲") and screen.contains("Wren leaves Tue 7-9am (costs 0-1).")
+  expect screen.contains("▲ costs 0-2 ▲")
+  expect screen.contains("Wren leaves Tue 7-9am and may wake Caper (costs 0-1).")
 }
 
 test "a boat that adds no trouble doesn't make a noisy raft sound peaceful" {

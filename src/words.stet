@@ -44,19 +44,34 @@ pub fn refusal(refusal: Refusal, raft: Raft, boat: Boat) -> Text {
   }
 }
 
-// Returns none if the two boats can't trouble each other.
-pub fn clash(clash: Clash, inner: Boat) -> Text? {
-  var troubles = List<Text>()
+fn wakes(least_hours: Int) -> Str {
+  if least_hours > 0 { "wakes" } else { "may wake" }
+}
+
+// A line for each way that the two boats can trouble each other.
+pub fn clash(clash: Clash, inner: Boat, outer: Boat) -> List<Text> {
+  var lines = List<Text>()
   if clash.crossings > 0 {
-    troubles.push("is in bed by {time(inner.crew.bedtime)} (costs {clash.crossings})")
+    crosses = "{outer.name}'s crew crosses at {time(outer.crew.bedtime)}"
+    lines.push("{crosses} and wakes {inner.name} (costs {clash.crossings}).")
   }
 
   if clash.most_departure > 0 {
+    leaves = "{inner.name} leaves {leaving(inner)}am"
     cost = range(clash.least_departure, clash.most_departure)
-    troubles.push("leaves {leaving(inner)}am (costs {cost})")
+    lines.push("{leaves} and {wakes(clash.least_departure)} {outer.name} (costs {cost}).")
   }
 
-  if troubles.is_empty() { none } else { "{inner.name} {troubles.join(" and ")}." }
+  lines
+}
+
+// The same in one line at most, which only just fits with the longest names.
+pub fn brief_clash(sleep: Clash, inner: Boat, outer: Boat) -> List<Text> {
+  if sleep.crossings == 0 or sleep.most_departure == 0 { return clash(sleep, inner, outer) }
+
+  crossing = "{outer.name}'s crossing wakes {inner.name} ({sleep.crossings})"
+  cost = range(sleep.least_departure, sleep.most_departure)
+  ["{crossing}, who {wakes(sleep.least_departure)} them leaving ({cost})."]
 }
 
 // Returns none if no thanks are at stake. It has to fit on one line with five of the longest names.
