@@ -41,9 +41,14 @@ pub fn App.move_berth(edit self, step: Int) {
   @berth = Berth.all[(Int(@berth) + step).floor_mod(Berth.all.size)]
 }
 
+// Where the selected boat would lie in this raft.
+pub fn App.offered_place(self, berth: Berth) -> Size {
+  @game.raft(berth).places_for(@game.waiting()[@choice]).outermost
+}
+
 pub fn App.tie_up(edit self) {
   // The screen already says why a berth is refused.
-  @game.tie_up(@choice, @berth) catch _ { return }
+  @game.tie_up(@choice, @berth, @offered_place(@berth)) catch _ { return }
   (@choice, @beat) = (0, 0)
 }
 

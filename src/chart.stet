@@ -81,8 +81,7 @@ fn Strip.add_boat(edit self, boat: Boat, place: Int, column: Int = 1, is_woken: 
   if is_woken { @frame.put(0, row, "!", Style { ..bow, bold: true }) }
 }
 
-// Shows where a waiting boat would lie.
-pub fn Strip.add_outline(edit self, boat: Boat, place: Int) {
+fn Strip.add_outline(edit self, boat: Boat, place: Int) {
   (upper, lower) = markings(boat)
   style = Style { color: :numbered(226), background: @sea, bold: true }
   @frame.put(0, top_row(place), "┌{upper}╮", style)
@@ -92,6 +91,16 @@ pub fn Strip.add_outline(edit self, boat: Boat, place: Int) {
 pub fn Strip.at_rest(game: Game, berth: Berth) -> Strip {
   var strip = Strip.new(berth, game.phase is :night)
   for place, boat in game.raft(berth).boats { strip.add_boat(boat, place) }
+  strip
+}
+
+// Shows where a waiting boat would lie, and the boats that she would shift.
+pub fn Strip.with_outline(game: Game, berth: Berth, newcomer: Boat, place: Size) -> Strip {
+  var strip = Strip.new(berth, false)
+  for at, boat in game.raft(berth).with_boat(newcomer, place) {
+    if at == place { strip.add_outline(boat, at) } else { strip.add_boat(boat, at) }
+  }
+
   strip
 }
 

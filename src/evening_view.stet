@@ -15,9 +15,14 @@ const advice_rows = max_boats
 
 pub fn show(edit app: App) {
   boat = app.game.waiting()[app.choice]
-  ui.row(() => for berth in Berth.all { berth_column(app.game, berth, boat, berth == app.berth) })
+  ui.row(
+    () => for berth in Berth.all {
+      berth_column(app.game, berth, boat, app.offered_place(berth), berth == app.berth)
+    }
+  )
+
   waiting_list(app)
-  lines = advice(app.game, app.berth, boat)
+  lines = advice(app.game, app.berth, boat, app.offered_place(app.berth))
   ui.column(height: :fill, padding: (1, 0), () => {
     if lines.size < advice_rows { ui.label("") }
     for line in lines { ui.label(line.text, style: line.style) }
@@ -36,14 +41,16 @@ pub fn show(edit app: App) {
   if ui.is_pressed(:char('x')) { app.send_away() }
 }
 
-fn berth_column(game: Game, berth: Berth, boat: Boat, is_selected: Bool) {
+fn berth_column(game: Game, berth: Berth, boat: Boat, place: Size, is_selected: Bool) {
   proved require boat.last_night >= game.night
 
-  raft = game.raft(berth)
-  var strip = Strip.at_rest(game, berth)
-  if is_selected and raft.refusal(boat) is none { strip.add_outline(boat, raft.boats.size) }
+  strip = if is_selected and game.raft(berth).refusal(boat) is none {
+    Strip.with_outline(game, berth, boat, place)
+  } else {
+    Strip.at_rest(game, berth)
+  }
 
-  (text, style) = verdict(game, berth, boat)
+  (text, style) = verdict(game, berth, boat, place)
   ui.column(width: :fixed(chart.berth_columns), () => {
     ui.canvas(height: :fixed(chart.rows), (edit frame) => strip.draw(edit frame))
     ui.label(
@@ -58,26 +65,34 @@ fn quote_for(game: Game, berth: Berth, boat: Boat, place: Size) -> Quote {
   forecast.quote(game.raft(berth).with_boat(boat, place), place, game.night, game.woken(berth))
 }
 
-fn verdict(game: Game, berth: Berth, boat: Boat) -> (Text, Style) {
+fn verdict(game: Game, berth: Berth, boat: Boat, place: Size) -> (Text, Style) {
+  require place <= game.raft(berth).boats.size
   proved require boat.last_night >= game.night
 
   // It's only called quiet if the boat fits, and no sleep can be lost between it and the boats
-  // inside it, whenever they leave. Those may still wake each other.
+  // on either side, whenever they leave. Those may still wake each other.
   claim if result.0 == "all quiet" {
-    has_room_for(game.raft(berth), boat)
-      and every inner in game.raft(berth).boats { lost_between(inner, boat, game.night) == 0 }
+    has_room_for(game.raft(berth), boat) and every at, other in game.raft(berth).boats {
+      if at < place {
+        lost_between(other, boat, game.night) == 0
+      } else {
+        lost_between(boat, other, game.night) == 0
+      }
+    }
   }
 
-  // A boat that fits is quoted the forecast for this raft.
+  // A boat that fits is quoted the forecast for this place in this raft.
   claim if has_room_for(game.raft(berth), boat) {
-    Quote { least: low, most: high, .. } = quote_for(game, berth, boat, game.raft(berth).boats.size)
+    Quote { least: low, most: high, .. } =
+      forecast.quote(game.raft(berth).with_boat(boat, place), place, game.night, game.woken(berth))
     result.0 == if high == 0 { "all quiet" } else { "costs {words.range(low, high)}" }
   }
 
-  raft = game.raft(berth)
-  if raft.refusal(boat) is some(reason) { return (words.short_refusal(reason), styles.bad) }
+  if game.raft(berth).refusal(boat) is some(reason) {
+    return (words.short_refusal(reason), styles.bad)
+  }
 
-  Quote { least, most, .. } = quote_for(game, berth, boat, raft.boats.size)
+  Quote { least, most, .. } = quote_for(game, berth, boat, place)
   if most == 0 {
     ("all quiet", styles.good)
   } else {
@@ -121,7 +136,7 @@ fn details(game: Game, boat: Boat) -> Text {
 }
 
 // Gives the reasons for the selected berth's verdict.
-fn advice(game: Game, berth: Berth, boat: Boat) -> List<Run> {
+fn advice(game: Game, berth: Berth, boat: Boat, place: Size) -> List<Run> {
   raft = game.raft(berth)
   if raft.refusal(boat) is some(reason) {
     why = Run { text: words.refusal(reason, raft, boat), style: styles.bad }
@@ -129,7 +144,9 @@ fn advice(game: Game, berth: Berth, boat: Boat) -> List<Run> {
     return [why, Run { text: "No raft can take {boat.name} tonight. Press x to send the boat on." }]
   }
 
-  clashes = raft.boats.map(inner => (forecast.clash(inner, boat, game.night), inner, boat))
+  pairs = raft.boats[..place].map(inner => (inner, boat))
+    + raft.boats[place..].map(outer => (boat, outer))
+  clashes = pairs.map(((inner, outer)) => (forecast.clash(inner, outer, game.night), inner, outer))
   var troubles = clashes.flat_map(((clash, inner, outer)) => words.clash(clash, inner, outer))
   if troubles.size >= advice_rows {
     troubles = clashes.flat_map(((clash, inner, outer)) => words.brief_clash(clash, inner, outer))
@@ -140,10 +157,8 @@ fn advice(game: Game, berth: Berth, boat: Boat) -> List<Run> {
     return [Run { text, style: styles.good }]
   }
 
-  quote = quote_for(game, berth, boat, raft.boats.size)
-  if words.thanks_at_stake(quote, raft.with_boat(boat, raft.boats.size)) is some(text) {
-    troubles.push(text)
-  }
+  quote = quote_for(game, berth, boat, place)
+  if words.thanks_at_stake(quote, raft.with_boat(boat, place)) is some(text) { troubles.push(text) }
 
   troubles.map(text => Run { text, style: styles.risky })
 }

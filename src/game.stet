@@ -108,13 +108,14 @@ spec fn evening_went_on(before: Game, after: Game) -> Bool {
     }
 }
 
-// Ties one of the waiting boats to the outside of a raft, or fails with the raft's refusal.
-pub fn Game.tie_up(edit self, choice: Size, berth: Berth) {
-  require @phase is :evening, choice < @waiting().size
+// Ties one of the waiting boats at a place in a raft, or fails with the raft's refusal.
+pub fn Game.tie_up(edit self, choice: Size, berth: Berth, place: Size) {
+  require @phase is :evening, choice < @waiting().size, @raft(berth).allows(@queue[choice], place)
 
   claim succeeds == has_room_for((old self).raft(berth), (old @queue)[choice])
   claim if succeeds {
-    @raft(berth).boats == (old self).raft(berth).boats + [(old @queue)[choice]]
+    boats = (old self).raft(berth).boats
+    @raft(berth).boats == boats[..place] + [(old @queue)[choice]] + boats[place..]
       and @queue == (old @queue).without(choice)
       and evening_went_on(old self, self)
   }
@@ -123,7 +124,7 @@ pub fn Game.tie_up(edit self, choice: Size, berth: Berth) {
   claim @sent_away == old @sent_away
   claim if fails { self == old self }
 
-  @rafts[Int(berth)].tie(@queue[choice])
+  @rafts[Int(berth)].tie(@queue[choice], place)
   @leave_queue(choice)
 }
 

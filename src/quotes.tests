@@ -7,7 +7,7 @@ import ./boat as boats { Boat, Crew, Delay, Night, WindowStart }
 import ./game { Game }
 import ./keyboard { Player, down }
 import ./players { Move, random_move }
-import ./samples { boat, week_of }
+import ./samples { boat, tie_outside, week_of }
 
 type ExtraNights = Night where it <= 1
 type Inside = Size where it <= 4
@@ -20,13 +20,13 @@ const long_names = ["Clementine", "Elbow Room", "Marguerite", "Sea Biscuit", "Te
 // with the last one still waiting. Returns none if the player is dismissed before that.
 fn facing_the_last(raft: [Boat], on_monday: Size) -> Game? {
   var game = week_of(raft[..on_monday] + [boat("Mon")], raft[on_monday..])
-  for _ in 0..on_monday { game.tie_up(0, :pierhead) }
+  for _ in 0..on_monday { tie_outside(edit game, 0, :pierhead) }
   game.send_away(0)
   game.finish_night()
   game.leave_morning()
   if game.phase is :over { return none }
 
-  while game.queue.size > 1 { game.tie_up(0, :pierhead) }
+  while game.queue.size > 1 { tie_outside(edit game, 0, :pierhead) }
   game
 }
 
@@ -49,8 +49,8 @@ fn gave_thanks(game: Game, name: Str) -> Bool {
 // the crews whose thanks are lost.
 fn played_cost(game: Game) -> (Int, List<Str>)? {
   var rafted = copy game, alone = copy game
-  rafted.tie_up(0, :pierhead) catch e { panic("the Pierhead refused: {e}") }
-  alone.tie_up(0, :slipway) catch e { panic("the Slipway refused: {e}") }
+  tie_outside(edit rafted, 0, :pierhead) catch e { panic("the Pierhead refused: {e}") }
+  tie_outside(edit alone, 0, :slipway) catch e { panic("the Slipway refused: {e}") }
   (here, apart) = (try with_no_more_boats(rafted), try with_no_more_boats(alone))
   (
     apart.goodwill() - here.goodwill(),
@@ -107,7 +107,7 @@ test "a berth costs what the forecast said, at any point in a week" (seed: Seed,
   var player = Player.new(App.new(seed)), rng = random.new(player_seed)
   while player.app.game.phase is not :over {
     while player.app.game.phase is :evening {
-      Move { choice, berth } = random_move(player.app.game, edit rng) else {
+      Move { choice, berth, .. } = random_move(player.app.game, edit rng) else {
         _ = player.press("x")
         continue
       }

@@ -15,31 +15,55 @@ pub type Raft { pub readonly depth: Depth, pub readonly boats: List<Boat> }
   claim every boat in @boats { boat.draft <= @depth }
   claim @boats.size <= max_boats
 
-pub type Refusal = too_shallow | full | too_heavy
+pub type Refusal = too_shallow | full
 
 pub fn Raft.new(depth: Depth) -> Raft { Raft { depth, boats: [] } }
 
 pub spec fn has_room_for(raft: Raft, boat: Boat) -> Bool {
-  raft.boats.size < max_boats
-    and boat.draft <= raft.depth
-    and every inner in raft.boats { boat.kind.tons <= inner.kind.tons }
+  raft.boats.size < max_boats and boat.draft <= raft.depth
 }
 
-// Says why the boat can't be tied to the outside of this raft, or returns none if it can.
+// Says why the boat can't be tied anywhere in this raft, or returns none if it can.
 pub fn Raft.refusal(self, boat: Boat) -> Refusal? {
   claim (result is none) == has_room_for(self, boat)
 
   // The reason that's given is true.
   claim if result == :too_shallow { boat.draft > @depth }
   claim if result == :full { @boats.size >= max_boats }
-  claim if result == :too_heavy {
-    any inner in @boats { inner.kind.tons < boat.kind.tons }
-  }
 
   if boat.draft > @depth { return :too_shallow }
   if @boats.size == max_boats { return :full }
-  if @boats.last() is some(outermost) and boat.kind.tons > outermost.kind.tons { return :too_heavy }
   none
+}
+
+// True if no boat inside her would be lighter, and none outside her heavier.
+pub spec fn keeps_weight_order(raft: Raft, boat: Boat, place: Int) -> Bool {
+  0 <= place <= raft.boats.size and every at, other in raft.boats {
+    if at < place { other.kind.tons >= boat.kind.tons } else { other.kind.tons <= boat.kind.tons }
+  }
+}
+
+// The first and the last of the places that her weight allows. There's always at least one.
+pub data Places { innermost: Size, outermost: Size }
+
+pub fn Raft.places_for(self, boat: Boat) -> Places {
+  claim result.innermost <= result.outermost <= @boats.size
+  claim every place: Int {
+    keeps_weight_order(self, boat, place) == (result.innermost <= place <= result.outermost)
+  }
+
+  tons = boat.kind.tons
+  Places {
+    innermost: @boats.find_where(other => other.kind.tons <= tons) else @boats.size,
+    outermost: @boats.find_where(other => other.kind.tons < tons) else @boats.size,
+  }
+}
+
+pub fn Raft.allows(self, boat: Boat, place: Size) -> Bool {
+  claim result == keeps_weight_order(self, boat, place)
+
+  places = @places_for(boat)
+  places.innermost <= place <= places.outermost
 }
 
 // The boats as they would lie with this one at `place`, and those from there on shifted out.
@@ -53,13 +77,21 @@ pub fn Raft.with_boat(self, boat: Boat, place: Size) -> List<Boat> {
   boats
 }
 
-pub fn Raft.tie(edit self, boat: Boat) {
+pub fn Raft.tie(edit self, boat: Boat, place: Size) {
+  require @allows(boat, place)
+
   claim succeeds == has_room_for(old self, boat)
-  claim @boats == if succeeds { old @boats + [boat] } else { old @boats }
+  claim if succeeds {
+    // She's where she was put, and the others keep their order.
+    @boats.get(place) == boat and @boats.without(place) == old @boats
+  } else {
+    @boats == old @boats
+  }
+
   claim @depth == old @depth
 
   if @refusal(boat) is some(reason) { fail reason }
-  @boats.push(boat)
+  @boats.insert(place, boat)
 }
 
 // Lets one boat go. Those outside it close up in the same order.

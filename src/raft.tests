@@ -1,22 +1,30 @@
 import ./samples { boat, names, raft_of }
 
-test "a boat may lie outside one as heavy as itself, but not outside a lighter one" {
-  var raft = raft_of([boat("A", kind: :barge), boat("B", kind: :sloop)])
-  expect raft.tie(boat("C", kind: :ketch)) fails :too_heavy
-  raft.tie(boat("D", kind: :catamaran))
-  expect names(raft.boats) == "A B D"
+test "a boat may lie on either side of one as heavy as itself, but not outside a lighter one" {
+  raft = raft_of([boat("A", kind: :barge), boat("B", kind: :sloop), boat("C", kind: :sloop)])
+  expect raft.places_for(boat("D", kind: :schooner)) == Places { innermost: 0, outermost: 0 }
+  expect raft.places_for(boat("D", kind: :ketch)) == Places { innermost: 1, outermost: 1 }
+  expect raft.places_for(boat("D", kind: :catamaran)) == Places { innermost: 1, outermost: 3 }
+  expect raft.places_for(boat("D", kind: :dayboat)) == Places { innermost: 3, outermost: 3 }
+}
+
+test "a boat that slips in shifts the others out in the same order" {
+  (place, order) = each((0, "D A B C"), (1, "A D B C"), (3, "A B C D"))
+  var raft = raft_of(["A", "B", "C"].map(name => boat(name)))
+  raft.tie(boat("D"), place)
+  expect names(raft.boats) == order
 }
 
 test "a boat may draw all the water there is, but no more" {
   var raft = Raft.new(20)
-  expect raft.tie(boat("A", draft: 21)) fails :too_shallow
-  raft.tie(boat("B", draft: 20))
+  expect raft.tie(boat("A", draft: 21), 0) fails :too_shallow
+  raft.tie(boat("B", draft: 20), 0)
   expect names(raft.boats) == "B"
 }
 
 test "a raft holds five boats" {
   var raft = raft_of(["A", "B", "C", "D", "E"].map(name => boat(name)))
-  expect raft.tie(boat("F")) fails :full
+  expect raft.tie(boat("F"), each(0..=5)) fails :full
 }
 
 test "the others close up in the same order" {

@@ -1,6 +1,6 @@
 // Boats, rafts and games for the tests.
 import ./boat { Boat, Crew, Delay, Depth, Kind, Night, WindowStart }
-import ./game { Game }
+import ./game { Berth, Game }
 import ./raft { Raft }
 
 // By default it fits anywhere and disturbs nobody.
@@ -19,7 +19,7 @@ pub fn boat(
 pub fn raft_of(boats: [Boat]) -> Raft {
   var raft = Raft.new(20)
   for each in boats {
-    raft.tie(each) catch e { panic("{each.name} was refused: {e}") }
+    raft.tie(each, raft.boats.size) catch e { panic("{each.name} was refused: {e}") }
   }
 
   raft
@@ -39,4 +39,9 @@ pub fn week_of(monday: [Boat], tuesday: [Boat] = []) -> Game {
     [boat("Sat", kind: :dayboat, last_night: 5)],
     [boat("Sun", kind: :dayboat, last_night: 6)],
   ])
+}
+
+// Ties one of the waiting boats to the outside of a raft.
+pub fn tie_outside(edit game: Game, choice: Size, berth: Berth) {
+  game.tie_up(choice, berth, game.raft(berth).boats.size)
 }

@@ -7,7 +7,8 @@ type Temperament = careless | timid | shrewd
 
 // Twice the sleep that the move is likely to cost.
 fn risk(game: Game, move: Move) -> Int {
-  (least, most) = sleep_range(game.raft(move.berth).boats, game.waiting()[move.choice], game.night)
+  (least, most) =
+    sleep_range(game.raft(move.berth).boats, game.waiting()[move.choice], move.place, game.night)
   least + most
 }
 
@@ -23,8 +24,9 @@ fn waste(game: Game, move: Move) -> Int {
   step_down - boat.kind.tons / 2 + (raft.depth - boat.draft) / 2
 }
 
-fn choose(game: Game, temperament: Temperament, edit rng: random.Rng) -> Move? {
-  moves = allowed_moves(game)
+fn choose(game: Game, temperament: Temperament, slips_in: Bool, edit rng: random.Rng) -> Move? {
+  moves =
+    allowed_moves(game).filter(move => slips_in or move.place == game.raft(move.berth).boats.size)
   acceptable = match temperament {
     :careless => return rng.choice(moves)
     :timid => moves.filter(move => risk(game, move) == 0)
@@ -34,11 +36,14 @@ fn choose(game: Game, temperament: Temperament, edit rng: random.Rng) -> Move? {
   acceptable.min_by(move => 5 * risk(game, move) + waste(game, move))
 }
 
-fn twenty_weeks(temperament: Temperament) -> List<Game> {
+fn twenty_weeks(temperament: Temperament, slips_in: Bool = false) -> List<Game> {
   List.filled_by(20, seed => {
     var game = Game.new(schedule(seed)), rng = random.new(seed)
     while game.phase is not :over {
-      while game.phase is :evening { make_move(edit game, choose(game, temperament, edit rng)) }
+      while game.phase is :evening {
+        make_move(edit game, choose(game, temperament, slips_in, edit rng))
+      }
+
       game.finish_night()
       game.leave_morning()
     }
@@ -48,7 +53,7 @@ fn twenty_weeks(temperament: Temperament) -> List<Game> {
 }
 
 test "a careless player is nearly always dismissed" {
-  expect twenty_weeks(:careless).count(game => game.goodwill() <= 0) >= 17
+  expect twenty_weeks(:careless, each(false, true)).count(game => game.goodwill() <= 0) >= 17
 }
 
 test "a player who takes no risk never gets a complaint, and a shrewd one scores more" {
@@ -56,6 +61,18 @@ test "a player who takes no risk never gets a complaint, and a shrewd one scores
   expect timid.all(game => game.log.all(entry => entry.event.complaints.is_empty()))
   expect shrewd.all(game => game.goodwill() > 0)
   expect shrewd.sum(game => points(game)) > timid.sum(game => points(game)) + 20 * 200
+}
+
+test "weeks in which I tie only to the outside score what they did before boats could slip in" {
+  (temperament, total) = each((Temperament.timid, 35_530), (Temperament.shrewd, 40_950))
+  expect twenty_weeks(temperament).sum(game => points(game)) == total
+}
+
+test "slipping boats in pays, and still gets a player who takes no risk no complaint" {
+  (timid, shrewd) = (twenty_weeks(:timid, slips_in: true), twenty_weeks(:shrewd, slips_in: true))
+  expect timid.all(game => game.log.all(entry => entry.event.complaints.is_empty()))
+  expect timid.sum(game => points(game)) > 35_530 + 20 * 100
+  expect shrewd.sum(game => points(game)) > 40_950 + 20 * 200
 }
 
 test "each rank starts at just its own score" {

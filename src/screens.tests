@@ -73,17 +73,23 @@ fn check_strip(screen: Str, berth: Berth, hulls: [Text]) {
   }
 }
 
+// The outermost place with no lighter boat inside it.
+fn offered_place(app: App, berth: Berth) -> Size {
+  tons = app.game.queue[app.choice].kind.tons
+  app.game.raft(berth).boats.count(other => other.kind.tons >= tons)
+}
+
 fn check_picture(screen: Str, app: App) {
   for berth in Berth.all {
     raft = app.game.raft(berth)
-    var hulls = raft.boats.flat_map(boat => hull(boat))
+    var hulls = raft.boats.map(boat => hull(boat))
     if berth == app.berth
         and app.game.queue.get(app.choice) is some(boat)
         and raft.refusal(boat) is none {
-      hulls.append(hull(boat, ["┌", "╮", "└", "╯"]))
+      hulls.insert(offered_place(app, berth), hull(boat, ["┌", "╮", "└", "╯"]))
     }
 
-    check_strip(screen, berth, hulls)
+    check_strip(screen, berth, hulls.flat_map(lines => lines))
   }
 }
 
@@ -114,7 +120,7 @@ fn check_log(screen: Str, game: Game, room: Size) {
 }
 
 // The words under a raft, and the lines that explain them once it's selected.
-fn judgment(game: Game, berth: Berth, boat: Boat) -> (Text, List<Text>) {
+fn judgment(game: Game, berth: Berth, boat: Boat, place: Size) -> (Text, List<Text>) {
   raft = game.raft(berth).boats
   if boat.draft > berth.depth {
     why = "{boat.name} draws {meters(boat.draft)}, and there's only {meters(berth.depth)} here."
@@ -125,14 +131,11 @@ fn judgment(game: Game, berth: Berth, boat: Boat) -> (Text, List<Text>) {
     return ("full", ["More than 5 boats in a raft would block the fairway."])
   }
 
-  if raft.last() is some(last) and last.kind.tons < boat.kind.tons {
-    why = "{boat.name} ({boat.kind.tons}t) can't hang outside {last.name} ({last.kind.tons}t)."
-    return ("too heavy", [why])
-  }
-
-  var troubles = raft.flat_map(inner => trouble(inner, boat, game, false))
+  pairs =
+    List.filled_by(raft.size, at => if at < place { (raft[at], boat) } else { (boat, raft[at]) })
+  var troubles = pairs.flat_map(((inner, outer)) => trouble(inner, outer, game, false))
   if troubles.size > 4 {
-    troubles = raft.flat_map(inner => trouble(inner, boat, game, true))
+    troubles = pairs.flat_map(((inner, outer)) => trouble(inner, outer, game, true))
   }
 
   if troubles.is_empty() {
@@ -143,10 +146,11 @@ fn judgment(game: Game, berth: Berth, boat: Boat) -> (Text, List<Text>) {
     entry.event.complaints.map(complaint => entry.event.boats[complaint.place].name)
   })
 
-  quoted = quote(raft + [boat], raft.size, game.night, woken)
+  boats = raft[..place] + [boat] + raft[place..]
+  quoted = quote(boats, place, game.night, woken)
   var at_stake = List<Text>()
-  for place, is_at_stake in quoted.risks_thanks {
-    if is_at_stake { at_stake.push(raft.get(place)?.name else boat.name) }
+  for at, is_at_stake in quoted.risks_thanks {
+    if is_at_stake { at_stake.push(boats[at].name) }
   }
 
   if not at_stake.is_empty() { troubles.push("Thanks at stake: {at_stake.join(", ")}.") }
@@ -185,11 +189,11 @@ fn trouble(inner: Boat, outer: Boat, game: Game, is_brief: Bool) -> List<Text> {
 fn check_verdicts(screen: Str, app: App) {
   boat = app.game.queue[app.choice]
   for berth in Berth.all {
-    (verdict, _) = judgment(app.game, berth, boat)
+    (verdict, _) = judgment(app.game, berth, boat, offered_place(app, berth))
     expect cell(screen, berth, 12) == if berth == app.berth { "▲ {verdict} ▲" } else { verdict }
   }
 
-  var (_, advice) = judgment(app.game, app.berth, boat)
+  var (_, advice) = judgment(app.game, app.berth, boat, offered_place(app, app.berth))
   if app.game.rafts.all(raft => raft.refusal(boat) is not none) {
     advice.push("No raft can take {boat.name} tonight. Press x to send the boat on.")
   }

@@ -59,9 +59,16 @@ test "the selection goes back to the first boat, so it's never past the last" {
 
 test "a berth that's refused says why, and Space does nothing there" {
   var player = playing([boat("Wren"), boat("Mabel", :barge, 15)])
-  expect player.press("2  ").contains("Mabel (20t) can't hang outside Wren (5t).")
-  expect player.press("1 ").contains("Mabel draws 1.5m, and there's only 1.4m here.")
+  expect player.press("2 1 ").contains("Mabel draws 1.5m, and there's only 1.4m here.")
   expect names(player.app.game.queue) == "Mabel"
+}
+
+test "a heavier boat is offered a place inside, and Space slips her in there" {
+  var player = playing([boat("Wren"), boat("Mabel", :barge), boat("Eider")])
+  screen = player.press(" ")
+  expect row_of(screen, "┌ Mabel") == 2 and row_of(screen, "Wren") == 4
+  _ = player.press(" ")
+  expect names(player.app.game.raft(:slipway).boats) == "Mabel Wren"
 }
 
 test "a berth's cost is explained" {
@@ -89,16 +96,16 @@ test "a boat that adds no trouble doesn't make a noisy raft sound peaceful" {
 
 test "each raft has its own verdict, whichever is selected" {
   var player = playing([
-    boat("Eider", :dayboat),
+    boat("Eider", :dayboat, crew: :band),
     boat("Wren"),
     boat("Mabel", crew: :revelers),
     boat("Caper", draft: 15, crew: :students),
   ])
 
   expect player.press("2 3 4 1").lines()[12]
-    == "  ▲ too shallow ▲        too heavy            costs 3            all quiet"
+    == "  ▲ too shallow ▲         costs 2             costs 3            all quiet"
   expect player.press("3").lines()[12]
-    == "    too shallow          too heavy          ▲ costs 3 ▲          all quiet"
+    == "    too shallow           costs 2           ▲ costs 3 ▲          all quiet"
 }
 
 test "a verdict is green if it's quiet, yellow if it may cost and red if it's refused" {

@@ -14,6 +14,13 @@ data Model {
   sent_away: Int = 0,
 }
 
+fn Model.tie(edit self, boat: Boat, raft: Int, place: Size) {
+  (inside, outside) = (copy @rafts[raft][..place], copy @rafts[raft][place..])
+  expect inside.all(other => other.kind.tons >= boat.kind.tons)
+  expect outside.all(other => other.kind.tons <= boat.kind.tons)
+  @rafts[raft] = inside + [boat] + outside
+}
+
 fn Model.play_night(edit self, night: Int) {
   for raft in 0..4 {
     for boat in @rafts[raft] { @fees += boat.kind.fee }
@@ -79,7 +86,7 @@ test "a week agrees with the model, and comes to an end" (seed: Seed, player: u8
       move = random_move(game, edit rng)
       boat = queue.remove(move?.choice else 0)
       if move is some(made) {
-        model.rafts[Int(made.berth)].push(boat)
+        model.tie(boat, Int(made.berth), made.place)
       } else {
         model.sent_away += 1
       }

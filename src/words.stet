@@ -37,10 +37,6 @@ pub fn refusal(refusal: Refusal, raft: Raft, boat: Boat) -> Text {
     :too_shallow =>
       "{boat.name} draws {meters(boat.draft)}, and there's only {meters(raft.depth)} here."
     :full => "More than {max_boats} boats in a raft would block the fairway."
-    :too_heavy => {
-      outermost = raft.boats.last() else panic("any boat may lie against the dock")
-      "{boat.name} ({boat.kind.tons}t) can't hang outside {outermost.name} ({outermost.kind.tons}t)."
-    }
   }
 }
 
