@@ -19,6 +19,8 @@ pub data App {
   // Which of the waiting boats is selected, and which berth.
   choice: Size = 0,
   berth: Berth = :slipway,
+  // How far that boat has been moved in from the outermost place that she may take there.
+  steps_in: Size = 0,
   // How far the night's latest event has been animated.
   beat: Size = 0,
   page: Page? = none,
@@ -33,28 +35,41 @@ pub fn App.has_progress_to_lose(self) -> Bool {
   @game.phase is not :over and @game != App.new(@seed).game
 }
 
+// The offer starts afresh, unless that boat and that berth are selected already.
+pub fn App.select(edit self, choice: Size, berth: Berth) {
+  if (choice, berth) != (@choice, @berth) { (@choice, @berth, @steps_in) = (choice, berth, 0) }
+}
+
 pub fn App.move_choice(edit self, step: Int) {
-  @choice = (@choice + step).floor_mod(@game.waiting().size)
+  @select((@choice + step).floor_mod(@game.waiting().size), @berth)
 }
 
 pub fn App.move_berth(edit self, step: Int) {
-  @berth = Berth.all[(Int(@berth) + step).floor_mod(Berth.all.size)]
+  @select(@choice, Berth.all[(Int(@berth) + step).floor_mod(Berth.all.size)])
+}
+
+// Does nothing if she can't lie there.
+pub fn App.move_inward(edit self, step: Int) {
+  (raft, boat) = (@game.raft(@berth), @game.waiting()[@choice])
+  place = Size.of(@offered_place(@berth) - step) else return
+  if raft.refusal(boat) is none and raft.allows(boat, place) { @steps_in += step }
 }
 
 // Where the selected boat would lie in this raft.
 pub fn App.offered_place(self, berth: Berth) -> Size {
-  @game.raft(berth).places_for(@game.waiting()[@choice]).outermost
+  outermost = @game.raft(berth).places_for(@game.waiting()[@choice]).outermost
+  if berth == @berth { outermost - @steps_in } else { outermost }
 }
 
 pub fn App.tie_up(edit self) {
   // The screen already says why a berth is refused.
   @game.tie_up(@choice, @berth, @offered_place(@berth)) catch _ { return }
-  (@choice, @beat) = (0, 0)
+  (@choice, @steps_in, @beat) = (0, 0, 0)
 }
 
 pub fn App.send_away(edit self) {
   @game.send_away(@choice)
-  (@choice, @beat) = (0, 0)
+  (@choice, @steps_in, @beat) = (0, 0, 0)
 }
 
 // The event that's being animated.

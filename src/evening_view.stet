@@ -33,8 +33,11 @@ pub fn show(edit app: App) {
   if ui.is_pressed(:left) { app.move_berth(-1) }
   if ui.is_pressed(:right) { app.move_berth(1) }
   for berth in Berth.all {
-    if ui.is_pressed(:char(Char(u8('1' + Int(berth))))) { app.berth = berth }
+    if ui.is_pressed(:char(Char(u8('1' + Int(berth))))) { app.select(app.choice, berth) }
   }
+
+  if ui.is_pressed(:char('i')) { app.move_inward(1) }
+  if ui.is_pressed(:char('o')) { app.move_inward(-1) }
 
   // These moves are for good, so they can't share a key with closing a page or a report.
   if ui.is_pressed(:char(' ')) { app.tie_up() }

@@ -40,13 +40,14 @@ fn advice_on(screen: Str) -> List<Text> {
 // The line about thanks is held up to real play in quotes.tests.
 test "every line of advice about sleep comes true" (visits: [Visit; 5]) {
   size = each(0..5)
+  steps_in = each(0..=size)
   raft = List.filled_by(size + 1, at => {
     Visit { crew, last_night, earliest, delay } = visits[at]
     samples.boat("Boat{at}", :sloop, 10, crew, last_night, earliest, delay)
   })
 
   var player = playing(raft)
-  screen = player.press(" ".repeat(size))
+  screen = player.press(" ".repeat(size) + "i".repeat(steps_in))
   lines = advice_on(screen).filter(line => not line.starts_with("Thanks at stake: "))
   expect not lines.is_empty()
 

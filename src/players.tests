@@ -12,16 +12,27 @@ pub fn allowed_moves(game: Game) -> List<Move> {
     for berth in Berth.all {
       raft = game.raft(berth)
       if raft.refusal(boat) is not none { continue }
-      moves.push(Move { choice, berth, place: raft.places_for(boat).outermost })
+      places = raft.places_for(boat)
+      for place in reverse places.innermost..=places.outermost {
+        moves.push(Move { choice, berth, place })
+      }
     }
   }
 
   moves
 }
 
-// Returns none to send the first boat away. It does so often enough that many weeks are finished.
+// Returns none to send the first boat away. It does so more often as the goodwill runs low, so that
+// many weeks are finished.
 pub fn random_move(game: Game, edit rng: Rng) -> Move? {
-  if rng.chance(0.25) { none } else { rng.choice(allowed_moves(game)) }
+  wariness = if game.goodwill() > 20 { 0.25 } else { 0.7 }
+  if rng.chance(wariness) { none } else { rng.choice(allowed_moves(game)) }
+}
+
+// The keys that select a move's raft and place, once its boat is selected.
+pub fn keys_for(game: Game, move: Move) -> Text {
+  outermost = game.raft(move.berth).places_for(game.waiting()[move.choice]).outermost
+  "{Int(move.berth) + 1}{"i".repeat(outermost - move.place)}"
 }
 
 pub fn make_move(edit game: Game, move: Move?) {

@@ -6,7 +6,7 @@ import ./arrivals { Seed }
 import ./boat as boats { Boat, Crew, Delay, Night, WindowStart }
 import ./game { Game }
 import ./keyboard { Player, down }
-import ./players { Move, random_move }
+import ./players { keys_for, random_move }
 import ./samples { boat, tie_outside, week_of }
 
 type ExtraNights = Night where it <= 1
@@ -45,11 +45,14 @@ fn gave_thanks(game: Game, name: Str) -> Bool {
   game.log.any(entry => entry.gives_thanks and entry.event.mover().name == name)
 }
 
-// The goodwill that's lost by tying the waiting boat to the Pierhead and not the empty Slipway, and
-// the crews whose thanks are lost.
-fn played_cost(game: Game) -> (Int, List<Str>)? {
+// The goodwill that's lost by tying the waiting boat this far inside the Pierhead's raft and not at
+// the empty Slipway, and the crews whose thanks are lost.
+fn played_cost(game: Game, steps_in: Size) -> (Int, List<Str>)? {
   var rafted = copy game, alone = copy game
-  tie_outside(edit rafted, 0, :pierhead) catch e { panic("the Pierhead refused: {e}") }
+  rafted.tie_up(0, :pierhead, game.raft(:pierhead).boats.size - steps_in) catch e {
+    panic("the Pierhead refused: {e}")
+  }
+
   tie_outside(edit alone, 0, :slipway) catch e { panic("the Slipway refused: {e}") }
   (here, apart) = (try with_no_more_boats(rafted), try with_no_more_boats(alone))
   (
@@ -63,6 +66,7 @@ test "a quote is the least and the most that the berth can cost, and names the t
   early_arrivals: Inside,
 ) {
   inside = each(0..5)
+  presses = each(0..=inside)
   on_monday = min(early_arrivals, inside)
   given = List.filled_by(inside + 1, at => {
     Visit { crew, extra_nights, earliest, delay } = visits[at]
@@ -73,11 +77,13 @@ test "a quote is the least and the most that the berth can cost, and names the t
   // Try every hour that's still to come. A boat that left on Tuesday morning keeps its own.
   var costs = List<Int>(), at_stake = Set<Text>()
   staying = List.filled_by(given.size, at => at).filter(at => given[at].last_night > 0)
+  steps_in = min(presses, staying.size - 1)
   for delays in 0..3.pow(staying.size) {
     var real = copy given
     for digit, at in staying { real[at].delay = delays / 3.pow(digit) % 3 }
 
-    (cost, lost_thanks) = played_cost(facing_the_last(real, on_monday) else return) else return
+    (cost, lost_thanks) =
+      played_cost(facing_the_last(real, on_monday) else return, steps_in) else return
     costs.push(cost)
     for name in lost_thanks { at_stake.add(name) }
   }
@@ -86,7 +92,7 @@ test "a quote is the least and the most that the berth can cost, and names the t
   range = if least < most { "{least}-{most}" } else { "{most}" }
   game = facing_the_last(given, on_monday) else panic("these hours were played above")
   var player = Player.new(App { seed: 1, game })
-  screen = player.press("4")
+  screen = player.press("4" + "i".repeat(presses))
   expect screen.contains(if most == 0 { "▲ all quiet ▲" } else { "▲ costs {range} ▲" })
 
   about_thanks = screen.lines().filter(line => line.lower_ascii().contains("thanks")).join(" ")
@@ -107,14 +113,15 @@ test "a berth costs what the forecast said, at any point in a week" (seed: Seed,
   var player = Player.new(App.new(seed)), rng = random.new(player_seed)
   while player.app.game.phase is not :over {
     while player.app.game.phase is :evening {
-      Move { choice, berth, .. } = random_move(player.app.game, edit rng) else {
+      move = random_move(player.app.game, edit rng) else {
         _ = player.press("x")
         continue
       }
 
-      (least, most) = quote_on(player.press("{down.repeat(choice)}{Int(berth) + 1}"))
+      (least, most) =
+        quote_on(player.press(down.repeat(move.choice) + keys_for(player.app.game, move)))
       var without = copy player.app.game
-      without.send_away(choice)
+      without.send_away(move.choice)
       _ = player.press(" ")
 
       // There may be no empty raft. In one, the boat would have added just its own thanks.

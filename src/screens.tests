@@ -9,7 +9,7 @@ import ./forecast { clash, quote }
 import ./game { Berth, Entry, Game }
 import ./keyboard { Player, down }
 import ./logbook
-import ./players { random_move }
+import ./players { keys_for, make_move, random_move }
 
 const days: List<Text> = [
   "Monday", "Tuesday", "Wednesday", "Thursday", "Friday", "Saturday", "Sunday", "Monday",
@@ -73,10 +73,11 @@ fn check_strip(screen: Str, berth: Berth, hulls: [Text]) {
   }
 }
 
-// The outermost place with no lighter boat inside it.
+// The outermost place with no lighter boat inside it, unless she's been moved in from there.
 fn offered_place(app: App, berth: Berth) -> Size {
   tons = app.game.queue[app.choice].kind.tons
   app.game.raft(berth).boats.count(other => other.kind.tons >= tons)
+    - if berth == app.berth { app.steps_in } else { 0 }
 }
 
 fn check_picture(screen: Str, app: App) {
@@ -221,16 +222,28 @@ fn check_waiting_list(screen: Str, app: App) {
   expect rows(screen, 13, 18) == expected
 }
 
+fn check_evening(screen: Str, app: App) {
+  check_heading(screen, app.game)
+  check_picture(screen, app)
+  check_verdicts(screen, app)
+  check_waiting_list(screen, app)
+}
+
 // Makes a random move by key, after a look at any one raft.
 fn play_a_boat(edit player: Player, edit rng: random.Rng) {
   move = random_move(player.app.game, edit rng)
-  screen = player.press(down.repeat(move?.choice else 0) + "{rng.between(1, 4)}")
-  check_heading(screen, player.app.game)
-  check_picture(screen, player.app)
-  check_verdicts(screen, player.app)
-  check_waiting_list(screen, player.app)
+  check_evening(player.press(down.repeat(move?.choice else 0) + "{rng.between(1, 4)}"), player.app)
 
-  _ = player.press(if move is some(made) { "{Int(made.berth) + 1} " } else { "x" })
+  made = move else {
+    _ = player.press("x")
+    return
+  }
+
+  check_evening(player.press(keys_for(player.app.game, made)), player.app)
+  var expected = copy player.app.game
+  make_move(edit expected, made)
+  _ = player.press(" ")
+  expect player.app.game == expected
 }
 
 // Looks at each event once its crew is aboard, or before its boat has begun to slide out.

@@ -6,7 +6,7 @@ import ./arrivals { Schedule, Seed, schedule }
 import ./boat { Night }
 import ./game { Game }
 import ./keyboard { Player, down }
-import ./players { random_move }
+import ./players { keys_for, random_move }
 
 // The same week, but with new hours for the boats that are still there on this night.
 fn with_other_hours(take evenings: Schedule, night: Night, edit rng: random.Rng) -> Schedule {
@@ -35,11 +35,11 @@ test "two weeks look the same until a boat leaves whose hour differs" (
     while one.app.game.phase is :evening {
       move = random_move(one.app.game, edit rng)
       press_on_both(edit one, edit other, down.repeat(move?.choice else 0) + "{rng.between(1, 4)}")
-      press_on_both(
-        edit one,
-        edit other,
-        if move is some(made) { "{Int(made.berth) + 1} " } else { "x" },
-      )
+      if move is some(made) {
+        press_on_both(edit one, edit other, keys_for(one.app.game, made))
+      }
+
+      press_on_both(edit one, edit other, if move is none { "x" } else { " " })
     }
 
     if one.app.game.night == night { break }

@@ -62,16 +62,17 @@ fn harbor(edit app: App) {
     :over => ending_view.show(edit app)
   }
 
-  ui.label(" {keys(app.game.phase)}  l logbook  ? help  q quit", style: styles.muted)
+  ui.label(" {keys(app.game.phase)}  ? help  q quit", style: styles.muted)
   if ui.is_pressed(:char('l')) { app.page = :logbook }
   if ui.is_pressed(:char('?')) { app.page = :help }
 }
 
+// The evening's line takes all 80 columns.
 table keys(phase: Phase) -> Str {
-  :evening => "↑↓ boat  ←→ raft  Space tie up  x send away"
-  :night   => "Space skip to morning"
-  :morning => "Enter carry on  ↑↓ scroll"
-  :over    => "n new week  r this week again"
+  :evening => "↑↓ boat  ←→ raft  i in  o out  Space tie up  x send away  l log"
+  :night   => "Space skip to morning  l logbook"
+  :morning => "Enter carry on  ↑↓ scroll  l logbook"
+  :over    => "n new week  r this week again  l logbook"
 }
 
 fn time_of_week(game: Game) -> Text {

@@ -71,6 +71,57 @@ test "a heavier boat is offered a place inside, and Space slips her in there" {
   expect names(player.app.game.raft(:slipway).boats) == "Mabel Wren"
 }
 
+// Two sloops are tied up at the Slipway, and this many more are waiting.
+fn facing_equals(waiting: Size) -> Player {
+  var player = playing(["A", "B", "C", "D"][..2 + waiting].map(name => boat(name)))
+  _ = player.press("  ")
+  player
+}
+
+test "i and o move her among the boats of her own weight, and no farther" {
+  (keys, order) =
+    each(("o", "A B C"), ("i", "A C B"), ("iii", "C A B"), ("iiio", "A C B"), ("iooi", "A C B"))
+  var player = facing_equals(1)
+  _ = player.press("{keys} ")
+  expect names(player.app.game.raft(:slipway).boats) == order
+}
+
+test "the offer starts afresh for another boat or raft" {
+  var player = facing_equals(2)
+  keys = each(down, up, down + up, left + right, "21", "x")
+  expect row_of(player.press("ii{keys}"), "┌") == 6
+  expect row_of(player.press("ii"), "┌") == 2
+}
+
+test "the offer starts afresh once she's tied up" {
+  var player = facing_equals(2)
+  expect row_of(player.press("ii "), "┌ D") == 8
+}
+
+test "the offer is kept through a page, a resize, or a key that selects the same boat and raft" {
+  var player = facing_equals(1)
+  screen = player.press("i")
+  expect player.press(each("lol", "?o?", "qon", "1", down, up)) == screen
+
+  player.session.resize((40, 10))
+  _ = player.press("o")
+  player.session.resize((80, 24))
+  expect player.press("") == screen
+}
+
+test "i does nothing in a raft that refuses her" {
+  var player = playing([boat("Wren"), boat("Caper", draft: 15)])
+  _ = player.press(" ")
+  before = copy player.app
+  _ = player.press("i")
+  expect player.app == before
+}
+
+test "the evening's line of keys has them all" {
+  expect four_boats().press("").lines()[23]
+    == " ↑↓ boat  ←→ raft  i in  o out  Space tie up  x send away  l log  ? help  q quit"
+}
+
 test "a berth's cost is explained" {
   var player = playing([boat("Wren", earliest: 5), boat("Caper", crew: :band)])
   screen = player.press(" ")
