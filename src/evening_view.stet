@@ -47,21 +47,30 @@ pub fn show(edit app: App) {
 fn berth_column(game: Game, berth: Berth, boat: Boat, place: Size, is_selected: Bool) {
   proved require boat.last_night >= game.night
 
-  strip = if is_selected and game.raft(berth).refusal(boat) is none {
+  fits = game.raft(berth).refusal(boat) is none
+  strip = if is_selected and fits {
     Strip.with_outline(game, berth, boat, place)
   } else {
     Strip.at_rest(game, berth)
   }
 
   (text, style) = verdict(game, berth, boat, place)
+  price = if fits { game.price(berth, place) } else { 0 }
+  caption = if price > 0 { "{text}, {words.dollars(price)}" } else { text }
   ui.column(width: :fixed(chart.berth_columns), () => {
     ui.canvas(height: :fixed(chart.rows), (edit frame) => strip.draw(edit frame))
     ui.label(
-      if is_selected { " ▲ {text} ▲ " } else { text },
+      if is_selected { marked(caption) } else { caption },
       style: Style { ..style, reverse: is_selected },
       align: :center,
     )
   })
+}
+
+// The dearest berths leave no room for the margins.
+fn marked(caption: Str) -> Text {
+  text = " ▲ {caption} ▲ "
+  if text.char_count() <= chart.berth_columns { text } else { text.trim() }
 }
 
 fn quote_for(game: Game, berth: Berth, boat: Boat, place: Size) -> Quote {

@@ -140,3 +140,17 @@ test "all of the advice shows, with four boats inside and the longest names" {
       name => "Tern Again's crossing wakes {name} (12), who may wake them leaving (0-4)."
     ) + ["Thanks at stake: Clementine, Elbow Room, Marguerite, Sea Biscuit, Tern Again."]
 }
+
+test "the dearest berth's quote and price show in full, with four boats outside" {
+  outside = ["Clementine", "Elbow Room", "Marguerite", "Sea Biscuit"]
+  var player = playing(
+    outside.map(name => samples.boat(name, crew: :revelers, last_night: 2))
+      + [samples.boat("Tern Again", :barge, last_night: 2, earliest: 4)]
+  )
+
+  screen = player.press("    ")
+  expect screen.lines()[12].starts_with("▲ costs 61-69, $40 ▲")
+  expect advice_on(screen)
+    == outside.map(name => "{name}'s crossing wakes Tern Again (12), who wakes them leaving (2-4).")
+      + ["Thanks at stake: Tern Again, Clementine, Elbow Room, Marguerite, Sea Biscuit."]
+}

@@ -1,6 +1,6 @@
 // One holiday week in the harbor. This module knows nothing about the screen.
 import ./arrivals { Schedule, is_playable }
-import ./boat { Boat, Depth, Night, final_night }
+import ./boat { Boat, Depth, Kind, Night, final_night }
 import ./event { Action, Event }
 import ./raft { Raft, has_room_for }
 
@@ -16,6 +16,16 @@ pub table Berth | title: Str  | depth: Depth {
 pub const max_waiting = 3
 
 pub const starting_goodwill = 30
+
+// The dollars that come off a night's fee for a boat that was shifted that evening.
+pub const discount_dollars = 10
+
+// Even the cheapest boat is never paid to stay.
+claim every kind: Kind { kind.fee > discount_dollars }
+
+// The names of a boat that was shifted, and of the first arrival that she made way for that
+// evening.
+pub data Discount { shifted: Text, arrival: Text }
 
 // It's morning once the night's last boat has left. The week is over after Sunday night, or on the
 // first morning with no goodwill.
@@ -41,6 +51,9 @@ pub type Game {
   // Tonight's crews that have yet to cross a deck, with the next one last.
   ashore: List<Spot> = [],
   pub readonly log: List<Entry> = [],
+  // For each night. This evening's don't come off until nightfall.
+  discounts: [List<Discount>; 7] = [[], [], [], [], [], [], []],
+  // What's left after the discounts.
   pub readonly fees: Int = 0,
   pub readonly sent_away: Int = 0,
 }
@@ -65,6 +78,15 @@ pub type Game {
       if @phase is :morning | :over { boat.last_night > @night } else { boat.last_night >= @night }
     }
   }
+  // No boat gets two discounts in a night, and each evening starts with none.
+  claim every night in 0..7 { are_for_different_boats(@discounts[night]) }
+  claim every night in @night + 1..7 { @discounts[night].size == 0 }
+
+spec fn are_for_different_boats(discounts: [Discount]) -> Bool {
+  every later in 0..discounts.size {
+    every earlier in 0..later { discounts[earlier].shifted != discounts[later].shifted }
+  }
+}
 
 spec fn bedtime_at(rafts: [Raft; 4], spot: Spot) -> Int {
   rafts[Int(spot.berth)].boats.get(spot.place)?.crew.bedtime else 0
@@ -89,8 +111,50 @@ pub fn Game.waiting(self) -> [Boat] { @queue.first_items(max_waiting) }
 
 pub fn Game.goodwill(self) -> Int { starting_goodwill + @log.sum(entry => entry.goodwill()) }
 
+// The discounts that have come off this night's fees.
+pub fn Game.discounts_given(self, night: Night) -> [Discount] {
+  if night == @night and @phase is :evening { [] } else { @discounts[night] }
+}
+
+// The boats that an arrival at this place would shift, and that have no discount yet tonight.
+fn Game.newly_shifted(self, berth: Berth, place: Size) -> List<Text> {
+  var names = List<Text>()
+  for boat in @raft(berth).boats[place..] {
+    if not @discounts[@night].any(given => given.shifted == boat.name) {
+      names.push_unique(boat.name)
+    }
+  }
+
+  names
+}
+
+// The dollars that tying a boat at this place would add to tonight's discounts.
+pub fn Game.price(self, berth: Berth, place: Size) -> Int {
+  require place <= @raft(berth).boats.size
+
+  discount_dollars * @newly_shifted(berth, place).size
+}
+
+spec fn dollars_off_tonight(game: Game) -> Int { 10 * game.discounts[game.night].size }
+
+// True if each of the `shifted` boats has a discount tonight, those that are new are just for them
+// and name the arrival, and no other discount has changed.
+spec fn discounts_went_to(shifted: [Boat], arrival: Boat, before: Game, after: Game) -> Bool {
+  (had, has) = (before.discounts[before.night], after.discounts[before.night])
+  has.starts_with(had)
+    and (every boat in shifted {
+      any given in has { given.shifted == boat.name }
+    })
+    and (every given in has[had.size..] {
+      given.arrival == arrival.name and any boat in shifted { boat.name == given.shifted }
+    })
+    and every night in 0..7 {
+      night == before.night or after.discounts[night] == before.discounts[night]
+    }
+}
+
 // True if night has fallen just when the last boat was dealt with. Then each boat that's tied up
-// has paid once, and each crew with a deck to cross is due home once.
+// has paid once, less tonight's discounts, and each crew with a deck to cross is due home once.
 spec fn evening_went_on(before: Game, after: Game) -> Bool {
   after.night == before.night
     and after.log == before.log
@@ -99,7 +163,9 @@ spec fn evening_went_on(before: Game, after: Game) -> Bool {
     } else {
       after.phase is :night
         and after.fees
-          == before.fees + after.rafts.sum(raft => raft.boats.sum(boat => boat.kind.fee))
+          == before.fees
+            + after.rafts.sum(raft => raft.boats.sum(boat => boat.kind.fee))
+            - dollars_off_tonight(after)
         and every berth: Berth {
           every place in 1..after.raft(berth).boats.size {
             after.ashore.count_of(Spot { berth, place }) == 1
@@ -120,11 +186,26 @@ pub fn Game.tie_up(edit self, choice: Size, berth: Berth, place: Size) {
       and evening_went_on(old self, self)
   }
 
+  // Tonight's discounts grow by just the price that was shown.
+  claim if succeeds {
+    dollars_off_tonight(self) == dollars_off_tonight(old self) + (old self).price(berth, place)
+      and discounts_went_to(
+        (old self).raft(berth).boats[place..],
+        (old @queue)[choice],
+        old self,
+        self,
+      )
+  }
+
   claim every other: Berth { other == berth or @raft(other) == (old self).raft(other) }
   claim @sent_away == old @sent_away
   claim if fails { self == old self }
 
-  @rafts[Int(berth)].tie(@queue[choice], place)
+  arrival = @queue[choice]
+  discounts =
+    @newly_shifted(berth, place).map(shifted => Discount { shifted, arrival: arrival.name })
+  @rafts[Int(berth)].tie(arrival, place)
+  @discounts[@night].append(discounts)
   @leave_queue(choice)
 }
 
@@ -133,6 +214,7 @@ pub fn Game.send_away(edit self, choice: Size) {
 
   claim @rafts == old @rafts and @queue == (old @queue).without(choice)
   claim @sent_away == old @sent_away + 1 and evening_went_on(old self, self)
+  claim @discounts == old @discounts
 
   @sent_away += 1
   @leave_queue(choice)
@@ -144,6 +226,7 @@ fn Game.leave_queue(edit self, choice: Size) {
 
   @phase = :night
   @fees += @rafts.sum(raft => raft.boats.sum(boat => boat.kind.fee))
+  @fees -= discount_dollars * @discounts[@night].size
 
   // The crew against the dock has no deck to cross.
   crossers = @spots().filter(spot => spot.place > 0)
@@ -250,6 +333,7 @@ pub fn Game.advance(edit self) {
   claim never panics
   claim 0 <= steps_left(self) < steps_left(old self)
   claim @phase is :night | :morning and @night == old @night and @fees == old @fees
+  claim @discounts == old @discounts
   claim if @phase is :night {
     @log.last() is some(entry)
       and @log == old @log + [entry]
@@ -301,7 +385,7 @@ pub fn Game.finish_night(edit self) {
   claim never panics
   claim terminates
   claim if old @phase is :night { @phase is :morning } else { self == old self }
-  claim @night == old @night and @fees == old @fees
+  claim @night == old @night and @fees == old @fees and @discounts == old @discounts
 
   // No complaint is taken back, and the log gains an entry for each crew that was still ashore and
   // each boat that leaves.
@@ -313,7 +397,7 @@ pub fn Game.finish_night(edit self) {
   }
 
   while @phase is :night {
-    invariant @night == old @night and @fees == old @fees
+    invariant @night == old @night and @fees == old @fees and @discounts == old @discounts
     invariant @log.starts_with(old @log)
     invariant events_in_all(self) == events_in_all(old self)
     invariant every berth: Berth { staying(self, berth) == staying(old self, berth) }
@@ -328,6 +412,7 @@ pub fn Game.leave_morning(edit self) {
   require @phase is :morning
 
   claim @rafts == old @rafts and @log == old @log and @fees == old @fees
+  claim @discounts == old @discounts
   claim if old @night == 6 or (old self).goodwill() <= 0 {
     @phase is :over and @night == old @night
   } else {

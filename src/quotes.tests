@@ -93,7 +93,10 @@ test "a quote is the least and the most that the berth can cost, and names the t
   game = facing_the_last(given, on_monday) else panic("these hours were played above")
   var player = Player.new(App { seed: 1, game })
   screen = player.press("4" + "i".repeat(presses))
-  expect screen.contains(if most == 0 { "▲ all quiet ▲" } else { "▲ costs {range} ▲" })
+  price = if steps_in > 0 { ", ${10 * steps_in}" } else { "" }
+  expect screen.contains(
+    if most == 0 { "▲ all quiet{price} ▲" } else { "▲ costs {range}{price} ▲" }
+  )
 
   about_thanks = screen.lines().filter(line => line.lower_ascii().contains("thanks")).join(" ")
   for name in long_names { expect about_thanks.contains(name) == at_stake.has(name) }
@@ -102,7 +105,7 @@ test "a quote is the least and the most that the berth can cost, and names the t
 
 // The least and the most that the selected raft's verdict says it will cost.
 fn quote_on(screen: Str) -> (Int, Int) {
-  verdict = screen.split_text("▲").list()[1].trim()
+  verdict = screen.split_text("▲").list()[1].cut(',').0.trim()
   if verdict == "all quiet" { return (0, 0) }
 
   (least, most) = verdict.trim_prefix("costs ").cut('-')
@@ -130,6 +133,34 @@ test "a berth costs what the forecast said, at any point in a week" (seed: Seed,
       expect least <= away.goodwill() + 1 - here.goodwill() <= most
     }
 
+    _ = player.press(" \r")
+  }
+}
+
+// The dollars under the selected raft.
+fn price_on(screen: Str) -> Int {
+  dollars = screen.split_text("▲").list()[1].cut('$').1 else return 0
+  dollars.trim().to_int() else panic("no number")
+}
+
+test "a night's discounts are the dollars that I was shown" (seed: Seed, player_seed: u8) {
+  var player = Player.new(App.new(seed)), rng = random.new(player_seed)
+  while player.app.game.phase is not :over {
+    var shown = 0
+    fees_before = player.app.game.fees
+    while player.app.game.phase is :evening {
+      move = random_move(player.app.game, edit rng) else {
+        _ = player.press("x")
+        continue
+      }
+
+      shown += price_on(player.press(down.repeat(move.choice) + keys_for(player.app.game, move)))
+      _ = player.press(" ")
+    }
+
+    tied_up = player.app.game.rafts.flat_map(raft => raft.boats)
+    expect player.app.game.fees == fees_before + tied_up.sum(each => each.kind.fee) - shown
+    expect shown <= 10 * tied_up.size
     _ = player.press(" \r")
   }
 }

@@ -190,7 +190,12 @@ fn trouble(inner: Boat, outer: Boat, game: Game, is_brief: Bool) -> List<Text> {
 fn check_verdicts(screen: Str, app: App) {
   boat = app.game.queue[app.choice]
   for berth in Berth.all {
-    (verdict, _) = judgment(app.game, berth, boat, offered_place(app, berth))
+    place = offered_place(app, berth)
+    var (verdict, _) = judgment(app.game, berth, boat, place)
+    if app.game.raft(berth).refusal(boat) is none and app.game.price(berth, place) > 0 {
+      verdict.add(", ${app.game.price(berth, place)}")
+    }
+
     expect cell(screen, berth, 12) == if berth == app.berth { "▲ {verdict} ▲" } else { verdict }
   }
 

@@ -154,9 +154,9 @@ test "each raft has its own verdict, whichever is selected" {
   ])
 
   expect player.press("2 3 4 1").lines()[12]
-    == "  ▲ too shallow ▲         costs 2             costs 3            all quiet"
+    == "  ▲ too shallow ▲       costs 2, $10          costs 3            all quiet"
   expect player.press("3").lines()[12]
-    == "    too shallow           costs 2           ▲ costs 3 ▲          all quiet"
+    == "    too shallow         costs 2, $10        ▲ costs 3 ▲          all quiet"
 }
 
 test "a verdict is green if it's quiet, yellow if it may cost and red if it's refused" {

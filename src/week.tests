@@ -11,6 +11,8 @@ data Model {
   complaints: List<(Int, Int, Text, Text, Text, Int)> = [],
   thanks: Int = 0,
   fees: Int = 0,
+  // Each time a boat was shifted this evening, her name and the arrival's.
+  shifts: List<(Text, Text)> = [],
   sent_away: Int = 0,
 }
 
@@ -19,11 +21,19 @@ fn Model.tie(edit self, boat: Boat, raft: Int, place: Size) {
   expect inside.all(other => other.kind.tons >= boat.kind.tons)
   expect outside.all(other => other.kind.tons <= boat.kind.tons)
   @rafts[raft] = inside + [boat] + outside
+  for other in outside { @shifts.push((other.name, boat.name)) }
+}
+
+fn Model.first_shifts(self) -> List<(Text, Text)> {
+  @shifts.filter(shift => @shifts.first_where(other => other.0 == shift.0) == shift)
 }
 
 fn Model.play_night(edit self, night: Int) {
   for raft in 0..4 {
-    for boat in @rafts[raft] { @fees += boat.kind.fee }
+    for boat in @rafts[raft] {
+      @fees += boat.kind.fee - if @shifts.any(shift => shift.0 == boat.name) { 10 } else { 0 }
+    }
+
     for hour in -3..=11 {
       @come_home(raft, night, hour)
       @set_sail(raft, night, hour)
@@ -82,7 +92,9 @@ test "a week agrees with the model, and comes to an end" (seed: Seed, player: u8
   var game = Game.new(schedule(seed)), model = Model {}, rng = random.new(player)
   for night, arrivals in schedule(seed) {
     var queue = copy arrivals
+    model.shifts = []
     while not queue.is_empty() {
+      expect game.fees == model.fees and game.discounts_given(night).is_empty()
       move = random_move(game, edit rng)
       boat = queue.remove(move?.choice else 0)
       if move is some(made) {
@@ -102,6 +114,8 @@ test "a week agrees with the model, and comes to an end" (seed: Seed, player: u8
     expect complaints_in(game).sorted() == model.complaints.sorted()
     expect Berth.all.all(berth => game.raft(berth).boats == model.rafts[Int(berth)])
     expect game.goodwill() == goodwill and game.fees == model.fees
+    expect game.discounts_given(night).map(given => (given.shifted, given.arrival))
+      == model.first_shifts()
     expect game.sent_away == model.sent_away
     expect game.log.map(entry => (entry.night, entry.event.hour())).is_sorted()
     expect (game.phase is :over) == (goodwill <= 0 or night == 6)
