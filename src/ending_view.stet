@@ -47,6 +47,10 @@ fn account(title: Str, amount: Int) -> Text {
 
 fn gossip(game: Game) -> Text {
   var text = "{logbook.tally(game.log)}\nYou sent {game.sent_away.with_noun("boat", "boats")} away."
+  if game.dollars_off() > 0 {
+    text.add("\n{words.dollars(game.dollars_off())} went in discounts.")
+  }
+
   if game.log.max_by(entry => entry.event.cost()) is some(worst) and worst.event.cost() > 0 {
     event = worst.event
     day = if event.hour() < 0 { words.day(worst.night) } else { words.morning_after(worst.night) }

@@ -116,6 +116,13 @@ pub fn Game.discounts_given(self, night: Night) -> [Discount] {
   if night == @night and @phase is :evening { [] } else { @discounts[night] }
 }
 
+// The dollars that have gone in discounts this week.
+pub fn Game.dollars_off(self) -> Int {
+  var count = 0
+  for night in 0..=@night { count += @discounts_given(night).size }
+  discount_dollars * count
+}
+
 // The boats that an arrival at this place would shift, and that have no discount yet tonight.
 fn Game.newly_shifted(self, berth: Berth, place: Size) -> List<Text> {
   var names = List<Text>()

@@ -1,8 +1,8 @@
 // Puts the night's events, and the guests' complaints, into words.
 import extra/tui { Run, Style }
-import ./boat { Boat, Crew, Kind }
+import ./boat { Boat, Crew, Kind, Night }
 import ./event { Action, Complaint, Event }
-import ./game { Entry }
+import ./game { Discount, Entry, Game, discount_dollars }
 import ./styles
 import ./words
 
@@ -95,6 +95,17 @@ pub fn lines(entry: Entry) -> List<Run> {
   }
 
   lines
+}
+
+fn discount_line(discount: Discount) -> Run {
+  gets = "{discount.shifted} gets {words.dollars(discount_dollars)} off"
+  line("dusk", "{gets}, for being shifted to let {discount.arrival} in.", styles.plain)
+}
+
+// One night's log so far. It opens with the discounts.
+pub fn night_lines(game: Game, night: Night) -> List<Run> {
+  game.discounts_given(night).map(discount => discount_line(discount))
+    + game.log.filter(entry => entry.night == night).flat_map(entry => lines(entry))
 }
 
 pub fn tally(entries: [Entry]) -> Text {

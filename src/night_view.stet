@@ -17,8 +17,7 @@ pub fn show(edit app: App) {
     }
   )
 
-  entries = app.game.log.filter(entry => entry.night == app.game.night)
-  lines = entries.flat_map(entry => logbook.lines(entry))
+  lines = logbook.night_lines(app.game, app.game.night)
   ui.scroll_list("night", lines.size, follows_end: true, at => {
     ui.label(lines[at].text, style: lines[at].style)
   })
@@ -27,6 +26,7 @@ pub fn show(edit app: App) {
     if ui.every("beat", beat_time) { app.next_beat() }
     if ui.is_pressed(:char(' ')) { app.game.finish_night() }
   } else {
+    entries = app.game.log.filter(entry => entry.night == app.game.night)
     ui.label(" {logbook.tally(entries)}", style: styles.strong)
     if ui.is_pressed(:enter) { app.game.leave_morning() }
   }

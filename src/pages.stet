@@ -1,5 +1,6 @@
 // The pages that cover the harbor. The night is paused while one is open.
 import extra/term_ui as ui
+import extra/tui { Run }
 import ./app { App, Page }
 import ./game { Game }
 import ./logbook
@@ -54,10 +55,13 @@ fn help() {
 }
 
 fn whole_log(game: Game) {
-  lines = game.log.chunks_by(entry => entry.night).flat_map(entries => {
-    [logbook.heading("{words.day(entries[0].night)} night")]
-      + entries.flat_map(entry => logbook.lines(entry))
-  })
+  var lines = List<Run>()
+  for night in 0..=game.night {
+    logged = logbook.night_lines(game, night)
+    if not logged.is_empty() {
+      lines += [logbook.heading("{words.day(night)} night")] + logged
+    }
+  }
 
   if lines.is_empty() { ui.label(" Nothing has happened yet.", style: styles.muted) }
   ui.scroll_list("logbook", lines.size, follows_end: true, at => {

@@ -3,7 +3,7 @@
 import random
 import ./app { App }
 import ./arrivals { Seed }
-import ./boat { Boat }
+import ./boat { Boat, Night }
 import ./event { Event }
 import ./forecast { clash, quote }
 import ./game { Berth, Entry, Game }
@@ -111,11 +111,19 @@ fn hulls_during(event: Event) -> List<Text> {
   hulls
 }
 
+fn log_of(game: Game, night: Night) -> List<Text> {
+  discounts = game.discounts_given(night).map(given => {
+    " dusk {given.shifted} gets $10 off, for being shifted to let {given.arrival} in."
+  })
+
+  entries = game.log.filter(entry => entry.night == night)
+  discounts + entries.flat_map(entry => logbook.lines(entry)).map(line => line.text)
+}
+
 // Expects the end of tonight's log, on as many of these rows as it needs.
 fn check_log(screen: Str, game: Game, room: Size) {
-  lines =
-    game.log.filter(entry => entry.night == game.night).flat_map(entry => logbook.lines(entry))
-  for row, line in lines.last_items(room) { expect screen.lines()[12 + row].starts_with(line.text) }
+  lines = log_of(game, game.night)
+  for row, line in lines.last_items(room) { expect screen.lines()[12 + row].starts_with(line) }
 
   expect rows(screen, 12, 12 + room).size == min(lines.size, room)
 }
@@ -253,7 +261,9 @@ fn play_a_boat(edit player: Player, edit rng: random.Rng) {
 
 // Looks at each event once its crew is aboard, or before its boat has begun to slide out.
 fn watch_the_night(edit player: Player) {
-  check_picture(player.press(""), player.app)
+  dusk = player.press("")
+  check_picture(dusk, player.app)
+  check_log(dusk, player.app.game, 11)
   player.app.game.advance()
   while player.app.game.phase is :night {
     entry = player.app.game.log.last() else panic("nothing happened")
@@ -289,9 +299,9 @@ fn read_the_morning_report(edit player: Player) {
 fn read_the_logbook(edit player: Player) {
   var lines = List<Text>()
   for night in 0..7 {
-    entries = player.app.game.log.filter(entry => entry.night == night)
-    if not entries.is_empty() { lines.push(" {days[night]} night") }
-    for entry in entries { lines.append(logbook.lines(entry).map(line => line.text)) }
+    logged = log_of(player.app.game, night)
+    if not logged.is_empty() { lines.push(" {days[night]} night") }
+    lines.append(logged)
   }
 
   screen = player.press("l")
@@ -318,6 +328,10 @@ fn read_the_accounts(edit player: Player) {
   expect lines.has(logbook.tally(game.log))
   expect lines.has("You sent {game.sent_away.with_noun("boat", "boats")} away.")
   expect (lines[0] == "You're dismissed.") == (goodwill <= 0)
+
+  dollars_off = 10 * List.filled_by(7, night => game.discounts_given(night).size).sum()
+  expect lines.filter(line => line.contains("discount")).join("")
+    == if dollars_off > 0 { "${dollars_off} went in discounts." } else { "" }
 
   // Of two events that cost the most, either may be remembered. The sentence may wrap.
   most = game.log.map(entry => entry.event.cost()).max() else 0

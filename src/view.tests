@@ -354,6 +354,13 @@ test "the logbook has every night so far, and pauses this one" {
   }
 }
 
+test "a discount is in the logbook from nightfall, and not before" {
+  var player = playing([boat("Wren"), boat("Mabel", :barge), boat("Eider")])
+  expect player.press("  l").contains("Nothing has happened yet.")
+  expect player.press("lxl").lines()[1..3]
+    == [" Monday night", " dusk Wren gets $10 off, for being shifted to let Mabel in."]
+}
+
 test "the arrows reach the start of a long log and its end, in the morning and in the logbook" {
   revelers = ["B", "C", "D", "E"].map(name => boat(name, crew: :revelers, earliest: 5))
   others = [boat("F"), boat("G", crew: :band), boat("H", crew: :revelers)]
