@@ -3,13 +3,13 @@ import ./game { Game }
 
 pub const points_per_goodwill = 5
 
-// A simple player who avoids every risk scores about 1,700, and one who weighs it about 2,000.
+// A simple player who avoids every risk scores about 2,100, and one who weighs it about 2,500.
 pub table Rank | least: Int | title: Str        | remark: Str {
   deckhand     | 0          | "Deckhand"        | "A restful week, above all for the cash box."
-  dockhand     | 1200       | "Dockhand"        | "The committee has seen worse Augusts."
-  berth_master | 1700       | "Berthing Master" | "Most of them say that they'll be back."
-  master       | 2000       | "Harbormaster"    | "You get a mug with your name on it."
-  legend       | 2300       | "Harbor Legend"   | "Somebody is naming a dinghy after you."
+  dockhand     | 1400       | "Dockhand"        | "The committee has seen worse Augusts."
+  berth_master | 2000       | "Berthing Master" | "Most of them say that they'll be back."
+  master       | 2500       | "Harbormaster"    | "You get a mug with your name on it."
+  legend       | 2800       | "Harbor Legend"   | "Somebody is naming a dinghy after you."
 }
 
 pub fn points(game: Game) -> Int { game.fees + points_per_goodwill * game.goodwill() }
@@ -21,5 +21,5 @@ pub fn rank(points: Int, goodwill: Int) -> Rank? {
 
 pub fn next_rank(points: Int) -> Rank? { Rank.all.first_where(rank => rank.least > points) }
 
-expect rank(1999, 1) == :berth_master and rank(2000, 1) == :master and rank(9000, 0) is none
-expect next_rank(2000) == :legend and next_rank(2300) is none
+expect rank(2499, 1) == :berth_master and rank(2500, 1) == :master and rank(9000, 0) is none
+expect next_rank(2500) == :legend and next_rank(2800) is none

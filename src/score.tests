@@ -77,10 +77,10 @@ test "slipping boats in pays, and still gets a player who takes no risk no compl
 
 test "each rank starts at just its own score" {
   (score, below, title) = each(
-    (1200, "Deckhand", "Dockhand"),
-    (1700, "Dockhand", "Berthing Master"),
-    (2000, "Berthing Master", "Harbormaster"),
-    (2300, "Harbormaster", "Harbor Legend"),
+    (1400, "Deckhand", "Dockhand"),
+    (2000, "Dockhand", "Berthing Master"),
+    (2500, "Berthing Master", "Harbormaster"),
+    (2800, "Harbormaster", "Harbor Legend"),
   )
 
   expect rank(score - 1, 1)?.title == below and rank(score, 1)?.title == title

@@ -282,11 +282,11 @@ test "the heading has the day, the fees and the goodwill" {
 }
 
 test "the committee gives the rank that the score earned, and names the next" {
-  // Three nights of five schooners pay $1,050, and their crews' thanks make 35 goodwill.
-  var player = playing(["A", "B", "C", "D", "E"].map(name => boat(name, :schooner, last_night: 2)))
+  // Four nights of five schooners pay $1,400, and their crews' thanks make 35 goodwill.
+  var player = playing(["A", "B", "C", "D", "E"].map(name => boat(name, :schooner, last_night: 3)))
   screen = player.press("4      \r" + "x \r".repeat(6))
   expect screen.contains("The committee names you Dockhand.")
-  expect screen.contains("A score of 1,700 makes a Berthing Master.")
+  expect screen.contains("A score of 2,000 makes a Berthing Master.")
   expect not screen.contains("still talking")
 }
 
