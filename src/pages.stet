@@ -8,9 +8,9 @@ import ./styles
 import ./words
 
 const welcome = """
-  The marina is full, and it's the holiday week. Tie each visitor to the outside of a raft, or send it away. Every boat pays by the night.
+  The marina is full, and it's the holiday week. Tie each visitor up in a raft, or send it away. Every boat pays by the night.
 
-  A boat can't lie outside a lighter one, or in water too shallow for it. Three wait at a time, so bring the heavy ones in first.
+  A boat can't lie outside a lighter one, or in water too shallow for it. She can slip inside any that are no heavier: i moves her in, and o out. Each boat that she shifts gets $10 off that night's fee, once a night. Under each raft is what she'd cost there, in goodwill and in dollars.
 
   Crews come home at bedtime, over every deck between theirs and the dock, and wake whoever is already asleep. A boat that leaves before 8am wakes everyone farther out. Then the raft closes up.
 

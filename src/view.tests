@@ -338,6 +338,7 @@ test "the help fits on the screen, and no move is made behind it" {
   var player = four_boats()
   screen = player.press("?x")
   expect screen.contains("The marina is full") and screen.contains("Leaves Saturday")
+  expect screen.contains("slip inside") and screen.contains("$10 off")
   expect not screen.contains("…")
   expect player.press("\r").contains("Waiting") and player.app.game.queue.size == 4
 }
