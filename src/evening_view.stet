@@ -105,6 +105,12 @@ fn verdict(game: Game, berth: Berth, boat: Boat, place: Size) -> (Text, Style) {
   }
 
   Quote { least, most, .. } = quote_for(game, berth, boat, place)
+  proof forecast.free_is_quiet(
+    game.raft(berth).with_boat(boat, place),
+    place,
+    game.night,
+    game.woken(berth),
+  )
   if most == 0 {
     ("all quiet", styles.good)
   } else {

@@ -262,6 +262,16 @@ pub fn quote(raft: [Boat], newcomer: Size, tonight: Night, woken: [Text]) -> Quo
   }
 }
 
+// If a berth can cost nothing at all, no sleep is lost between the newcomer and any other boat.
+pub proof fn free_is_quiet(raft: [Boat], newcomer: Size, tonight: Night, woken: [Text]) {
+  require newcomer < raft.size, every boat in raft { boat.last_night >= tonight }
+
+  claim if quote(raft, newcomer, tonight, woken).most == 0 {
+    (every inner in raft[..newcomer] { lost_between(inner, raft[newcomer], tonight) == 0 })
+      and every outer in raft[newcomer + 1..] { lost_between(raft[newcomer], outer, tonight) == 0 }
+  }
+}
+
 // A quote gives away nothing about when any boat will really leave.
 pub proof fn quote_keeps_the_secret(
   raft: [Boat],

@@ -123,13 +123,27 @@ pub fn Game.dollars_off(self) -> Int {
   discount_dollars * count
 }
 
+fn Game.has_discount(self, name: Str) -> Bool {
+  @discounts[@night].any(given => given.shifted == name)
+}
+
 // The boats that an arrival at this place would shift, and that have no discount yet tonight.
 fn Game.newly_shifted(self, berth: Berth, place: Size) -> List<Text> {
+  require place <= @raft(berth).boats.size
+
+  spec shifted = @raft(berth).boats[place..]
+  claim every later in 0..result.size {
+    every earlier in 0..later { result[earlier] != result[later] }
+  }
+
+  claim every boat in shifted { result.has(boat.name) != @has_discount(boat.name) }
+  claim every name in result {
+    not @has_discount(name) and any boat in shifted { boat.name == name }
+  }
+
   var names = List<Text>()
   for boat in @raft(berth).boats[place..] {
-    if not @discounts[@night].any(given => given.shifted == boat.name) {
-      names.push_unique(boat.name)
-    }
+    if not @has_discount(boat.name) { names.push_unique(boat.name) }
   }
 
   names
