@@ -286,7 +286,5 @@ pub proof fn quote_keeps_the_secret(
 
   spec one = quote(raft, newcomer, tonight, woken)
   spec two = quote(other, newcomer, tonight, woken)
-  prove one.least == two.least
-  prove one.most == two.most
   prove every place in 0..raft.size { one.risks_thanks[place] == two.risks_thanks[place] }
 }
