@@ -63,6 +63,7 @@ pub fn App.offered_place(self, berth: Berth) -> Size {
 
 pub fn App.tie_up(edit self) {
   // The screen already says why a berth is refused.
+  // allow(slow-guard): checking her place looks at five boats at most.
   @game.tie_up(@choice, @berth, @offered_place(@berth)) catch _ { return }
   (@choice, @steps_in, @beat) = (0, 0, 0)
 }
