@@ -4,13 +4,12 @@ A harbor game for the terminal. The marina is full, so visitors tie up side by s
 
 ```text
  3 Fuel dock 2.5m    4 Pierhead 3.2m
-  Tuppence     5t◣    Overdraft    20t◣
-  ☾1am  Tue 9-11 ◤    ☾10pm Thu 5-7   ◤
-        ~             Kittiwake    12t◣
- ~                    ☾10pm Tue 5-7   ◤
-              ~     ┌ Driftwood    8t╮
-    ~               └ ☾10pm Tue 8-10 ╯
-     too heavy         ▲ costs 2-4 ▲
+  Overdraft    20t◣ ┌ Vesper       20t╮
+  ☾1am  Thu 5-7   ◤ └ ☾1am  Tue 4-6   ╯
+        ~             Harriet      5t◣
+ ~                    ☾10pm Wed 5-7  ◤
+              ~       ~
+     all quiet       ▲ costs 3-5, $10 ▲
 ```
 
 ## Running it
@@ -24,7 +23,8 @@ It needs a UTF-8 terminal of at least 80 by 24, and it saves nothing.
 |-|-|
 | ↑ ↓ | Chooses one of the waiting boats, or scrolls the log |
 | ← → or 1 to 4 | Chooses a raft |
-| Space | Ties the boat to the outside of that raft |
+| i, o | Moves the boat one place in or out, if her weight allows it |
+| Space | Ties the boat up where her outline is |
 | x | Sends the boat away |
 | Space, at night | Skips to the morning |
 | Enter | Closes a page, or carries on from the morning. It never places a boat |
@@ -32,28 +32,31 @@ It needs a UTF-8 terminal of at least 80 by 24, and it saves nothing.
 
 ## How to play
 - A boat can't lie outside a lighter one, or in water too shallow for it. A raft holds five.
+- An arrival can slip inside any boats that are no heavier, and they each shift one place out. A shifted boat gets $10 off that night's fee, once a night.
 - Each crew comes home at its bedtime (☾), over every deck between its own and the dock. A crew that's already in bed loses the hours since its own bedtime.
 - A boat leaves at some hour in the window that it gave. If that's before 8am, everyone farther out loses the hours until 8. Then the raft closes up.
 - Each hour lost costs 1 goodwill. A crew that was never woken gives you 1 as it leaves. You start with 30, and you're dismissed if a morning finds you with none.
-- Under each raft is the least and the most goodwill that the selected boat would cost there, compared with a raft to itself, if no more boats came. That's the sleep lost between it and the boats inside it over its whole stay, and 1 for each crew, its own included, that would have given thanks and now wouldn't. A crew that's been woken already, or would be woken anyway, has no thanks to lose.
-- The advice for the selected raft gives the sleep boat by boat, and names each crew whose thanks are at stake.
-- Your score is the fees, and 5 for each goodwill that's left. 2,000 makes you Harbormaster.
+- Under each raft is the least and the most goodwill that the selected boat would cost at the place that's offered there, compared with a raft to itself, if no more boats came. That's the sleep lost between it and the boats on either side over its whole stay, and 1 for each crew, its own included, that would have given thanks and now wouldn't. A crew that's been woken already, or would be woken anyway, has no thanks to lose. Any dollars after that are what it would add to tonight's discounts.
+- The advice for the selected raft gives the sleep boat by boat, says who wakes whom, and names each crew whose thanks are at stake.
+- Your score is the fees after discounts, and 5 for each goodwill that's left. 2,500 makes you Harbormaster.
 
 ## What's proved
-Each proof covers every input, but stops where its entry says. That a key makes the move that you chose, and that the night's clock keeps running, are only tested.
+Each proof covers every input, but stops where its entry says. That a key makes the move that you chose, which place is offered, and that the night's clock keeps running, are only tested.
 
-- **Rafts.** No boat ever lies outside a lighter one, or in water too shallow for it. A boat that fits a raft is always accepted there, on the outside. A refusal changes nothing, and its reason (too shallow, full or too heavy) is true.
+- **Rafts.** No boat ever lies outside a lighter one, or in water too shallow for it. A boat may take just the places with no lighter boat inside her and no heavier one outside, and there's always one. If she fits the raft, she's accepted at any of them, and the others keep their order. A refusal changes nothing, and its reason (too shallow or full) is true.
 - **Closing up.** When a boat leaves, the others close up in the same order. No other boat moves or goes missing, by day or night. Drawing them is only tested.
+- **Discounts.** Just the boats that are shifted get one, for the first arrival that shifted them that evening, and no boat gets two in a night. Each move adds just its price to the night's discounts, and they come off the fees at nightfall. Boats are told apart by name. Printing the price, the log's lines and the week's total is only tested.
 - **Complaints.** Every complaint belongs to one crossing or departure, in the raft as it lay at that moment. It comes from a crew that this woke, and is for just the hours that the rules above give. Every crew that it woke complains, once. Each complaint gets a line of the log, which is signed by that crew and names the boat that woke it, and the crossing or departure with its hour. Spelling that hour, the cost in the margin, and putting the lines on the screen are only tested.
 - **The night.** When night falls, each boat that's tied up pays once. Each crew with a deck to cross comes home once, in order of bedtime. Then the boats leave in order of time, the outermost first in a tie. A boat leaves on the morning that it gave, and its hour is within its window. Skipping the night loses no boat, fee or entry of the log. That it gives the very same night as watching is only tested.
 - **Thanks.** A crew gives thanks as it leaves just if no complaint so far bears its boat's name. That no two boats share a name is only tested.
-- **The quote.** If no more boats come, the range holds the goodwill that the berth will cost in sleep and thanks, whenever the boats really leave. Each end is the cost at hours that their windows allow. A crew's thanks are counted as at stake just if it could lose them, and a crew counts as woken already just if a complaint bears its boat's name. None of this depends on the real hours. A boat that fits is quoted that range, or "all quiet", and it's only called quiet if it can't wake the boats inside it, or be woken by them. These proofs go by a formula for what a berth costs. That a played week charges what the formula says, that each verdict stands under its own raft, and that the advice prints the right names, are only tested.
-- **The sleep.** The advice's figures, boat by boat and added up, hold the sleep that the newcomer and the boats inside it will cost each other, whenever they really leave. Each end is the cost at hours that their windows allow, and neither depends on the real hours. This goes by a formula too, and printing the figures is only tested.
+- **The quote.** At any place, if no more boats come and her stay is played out, the range holds the goodwill that the berth will cost in sleep and thanks, whenever the boats really leave. Each end is the cost at hours that their windows allow. A crew's thanks are counted as at stake just if it could lose them, and a crew counts as woken already just if a complaint bears its boat's name. None of this depends on the real hours. A boat that fits is quoted that range, or "all quiet", and it's only called quiet if it can't wake the boats on either side, or be woken by them. These proofs go by a formula for what a berth costs. That a played week charges what the formula says, that each verdict stands under its own raft, and that the advice prints the right names, are only tested.
+- **The sleep.** The advice's figures, boat by boat and added up, hold the sleep that the newcomer and the other boats will cost each other, whenever they really leave. For one boat, or for all those on one side of her, each end is the cost at hours that their windows allow. None of them depends on the real hours. This goes by a formula too, and printing the figures is only tested.
 - **Never stuck.** Every evening has a boat to place, and each one that's dealt with shortens the queue. Every night comes to its morning without a crash. The week ends after Sunday night or on a morning with no goodwill, and no sooner. Adding up the goodwill is only tested.
 
 ## What's only tested
-- **Whole weeks.** Random weeks are compared with a separate hour-by-hour model, for their complaints, fees and goodwill.
-- **That a berth costs what the forecast said.** Random rafts are played out at every hour that their boats could leave, with the newcomer in the raft and alone. The least and the most goodwill that's lost have to be just the quote's, and the advice has to name just the crews whose thanks went missing. The quotes of random weeks, and each line of advice about sleep, are held up to real play too. A stay that's cut short by a dismissal is only checked for its sleep.
+- **Whole weeks.** Random weeks are compared with a separate hour-by-hour model, for their complaints, fees, discounts and goodwill.
+- **That a berth costs what the forecast said.** Random rafts are played out at every hour that their boats could leave, with the newcomer at each place in the raft and alone. The least and the most goodwill that's lost have to be just the quote's, and the advice has to name just the crews whose thanks went missing. The quotes of random weeks, and each line of advice about sleep, are held up to real play too. A stay that's cut short by a dismissal is only checked for its sleep.
+- **That the dollars you're shown are the dollars you lose.** In random weeks, the prices on the screen are added up and compared with each night's fees.
 - **That a stray key can't spoil the week.** Each key that closes a page or a report is pressed again, and mustn't deal with a boat. Under random keys and sizes of terminal, q has to ask just when a week is under way.
 - **That the screens tell the truth.** Random weeks are played, and the heading, the picture, the verdicts and their reasons, the waiting list, the log and the final accounts are read back against the game. Each rank is checked on both sides of its score. The animation and the verdicts' colors have only examples, and the other colors have no test.
 - **That no screen gives away a boat's real hour.** Two weeks that differ only in those hours have to look the same, colors included, until the morning when the first such boat is due to leave.
@@ -62,4 +65,4 @@ Each proof covers every input, but stops where its entry says. That a key makes 
 - The keys, the arrivals and the game's balance. A script also plays a whole week in the built program.
 
 ## What's checked as it runs
-The screens aren't proved free of crashes. That a move is made in the right phase of the game and names a waiting boat is checked on every call, as is any index or sum that the compiler couldn't prove safe.
+The screens aren't proved free of crashes. That a move is made in the right phase of the game, names a waiting boat and takes a place that her weight allows is checked on every call, as is any index or sum that the compiler couldn't prove safe.
