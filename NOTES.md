@@ -1,11 +1,11 @@
 # Notes
 
 ## Open questions
-None.
+- What should happen to a boat that comes on Thursday or Friday, stays for Saturday night, and draws more than her raft's lower depth? The tide's ticket only refuses Saturday's arrivals, which would leave her aground, against rule 2, and rule 3 doesn't let her be moved. So that raft refuses her as too shallow on the evening that she comes, though its sign shows enough water for that night.
 
 ## Rules that must always hold
 1. A boat never lies outside a lighter one.
-2. A boat never lies in water too shallow for it.
+2. A boat never lies in water too shallow for it, on any night of its stay.
 3. When a boat leaves, the others close up in the same order, and no other boat moves or goes missing.
 4. Every complaint names the crossing or departure that caused it, and comes from a crew that it really woke.
 5. A crew crosses every deck between its own and the dock, and an early departure wakes everyone farther out.
@@ -15,6 +15,8 @@ None.
 9. At any size, q asks before it ends a week that's under way.
 10. Slipping a boat in never changes the order of the others.
 11. A night's discounts are exactly the dollars that I was shown for that evening's moves, and no boat gets more than $10 off a night.
+12. A raft's sign gives the depth that it has that night.
+13. The tide wakes nobody, and changes no week's boats, fees, bedtimes or hours of leaving.
 
 ## Other rules
 - Up to three boats wait at once, and the player takes them in any order.
@@ -22,7 +24,9 @@ None.
 - She's first offered the outermost such place. The offer starts afresh when another boat or raft is selected, but not when a key selects the same one again, a page is opened or the terminal is resized.
 - A shifted boat gets $10 off that night's fee, once however often she's shifted that evening. Shifting wakes nobody, and costs no thanks.
 - Discounts come off at nightfall, and aren't in the logbook until then. They open the night's log in the order that the boats were first shifted, each with the arrival that she was first shifted for.
-- Each raft has one depth, which doesn't change along it or with the tide.
+- A raft's depth doesn't change along it. On Saturday night of every week it's 0.3m less, from that evening until Sunday morning's report is closed. A boat that leaves on Saturday morning is gone before then.
+- The heading says "low tide" while the water is low, but not over the final accounts, which have no signs.
+- The advice for "too shallow" gives her draft and tonight's depth, and on Saturday says that it's low tide. If there's enough water tonight, it gives the depth at Saturday's low tide instead.
 - Only a crew that has gone to bed complains of a crossing.
 - Early means before 8am, for every crew.
 - A boat that's sent away doesn't complain. It pays no fee, and gives no thanks.
