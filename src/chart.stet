@@ -1,9 +1,10 @@
 // The picture of the harbor: the dock along the top, and a raft hanging from it at each berth.
 import extra/tui { Color, Frame, Style }
-import ./boat { Boat, Kind }
+import ./boat { Boat, Kind, Night }
 import ./event { Event }
 import ./game { Berth, Game }
 import ./raft { max_boats }
+import ./tide
 import ./words
 
 pub const berth_columns = 20
@@ -52,10 +53,10 @@ fn markings(boat: Boat) -> (Text, Text) {
 // One berth's strip of the picture.
 pub type Strip { frame: Frame, sea: Color }
 
-fn Strip.new(berth: Berth, is_dark: Bool) -> Strip {
+fn Strip.new(berth: Berth, night: Night, is_dark: Bool) -> Strip {
   var frame = Frame.new((berth_columns, rows))
   sea = if is_dark { night_water } else { water(berth) }
-  sign = " {Int(berth) + 1} {berth.title} {words.meters(berth.depth)}"
+  sign = " {Int(berth) + 1} {berth.title} {words.meters(tide.depth_on(night, berth.depth))}"
   frame.put(0, 0, sign.pad_end(berth_columns), solid(planks))
 
   ripples = Style { color: :numbered(74), background: sea }
@@ -89,14 +90,14 @@ fn Strip.add_outline(edit self, boat: Boat, place: Int) {
 }
 
 pub fn Strip.at_rest(game: Game, berth: Berth) -> Strip {
-  var strip = Strip.new(berth, game.phase is :night)
+  var strip = Strip.new(berth, game.night, game.phase is :night)
   for place, boat in game.raft(berth).boats { strip.add_boat(boat, place) }
   strip
 }
 
 // Shows where a waiting boat would lie, and the boats that she would shift.
 pub fn Strip.with_outline(game: Game, berth: Berth, newcomer: Boat, place: Size) -> Strip {
-  var strip = Strip.new(berth, false)
+  var strip = Strip.new(berth, game.night, false)
   for at, boat in game.raft(berth).with_boat(newcomer, place) {
     if at == place { strip.add_outline(boat, at) } else { strip.add_boat(boat, at) }
   }
@@ -105,8 +106,8 @@ pub fn Strip.with_outline(game: Game, berth: Berth, newcomer: Boat, place: Size)
 }
 
 // Shows a crew walking out from the dock, or a boat sliding out of its raft.
-pub fn Strip.in_motion(berth: Berth, event: Event, beat: Size) -> Strip {
-  var strip = Strip.new(berth, true)
+pub fn Strip.in_motion(berth: Berth, night: Night, event: Event, beat: Size) -> Strip {
+  var strip = Strip.new(berth, night, true)
   walker_row = min(beat * boat_rows, top_row(event.place))
   for place, boat in event.boats {
     is_leaving = event.action is :departure and place == event.place

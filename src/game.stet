@@ -1,11 +1,12 @@
 // One holiday week in the harbor. This module knows nothing about the screen.
 import ./arrivals { Schedule, is_playable }
-import ./boat { Boat, Depth, Kind, Night, final_night }
+import ./boat { Boat, Kind, Night, final_night }
 import ./event { Action, Event }
 import ./raft { Raft, has_room_for }
+import ./tide { UsualDepth }
 
 // The places along the dock where a raft can lie.
-pub table Berth | title: Str  | depth: Depth {
+pub table Berth | title: Str  | depth: UsualDepth {
   slipway       | "Slipway"   | 14
   chandlery     | "Chandlery" | 20
   fuel_dock     | "Fuel dock" | 25

@@ -34,7 +34,7 @@ pub fn show(edit app: App) {
 
 fn strip(app: App, berth: Berth) -> Strip {
   if app.playing() is some(entry) and entry.berth == berth {
-    Strip.in_motion(berth, entry.event, app.beat)
+    Strip.in_motion(berth, entry.night, entry.event, app.beat)
   } else {
     Strip.at_rest(app.game, berth)
   }

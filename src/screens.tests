@@ -19,6 +19,10 @@ fn clock(hour: Int) -> Text { "{(hour + 11) % 12 + 1}{if hour < 0 { "pm" } else 
 
 fn meters(tenths: Int) -> Text { "{(F64(tenths) / 10.0).to_fixed(1)}m" }
 
+fn depth(berth: Berth, night: Night) -> Int {
+  if days[night] == "Saturday" { [11, 17, 22, 29][Int(berth)] } else { berth.depth }
+}
+
 fn window(boat: Boat) -> Text {
   "{days[boat.last_night + 1].first_bytes(3)} {boat.earliest}-{boat.earliest + 2}"
 }
@@ -65,8 +69,8 @@ fn hull(boat: Boat, marks: [Str; 4] = ["", "◣", "", "◤"]) -> List<Text> {
 }
 
 // Expects the berth's sign, these rows outward from it, and then open water.
-fn check_strip(screen: Str, berth: Berth, hulls: [Text]) {
-  expect cell(screen, berth, 1) == "{Int(berth) + 1} {berth.title} {meters(berth.depth)}"
+fn check_strip(screen: Str, berth: Berth, night: Night, hulls: [Text]) {
+  expect cell(screen, berth, 1) == "{Int(berth) + 1} {berth.title} {meters(depth(berth, night))}"
   for row in 0..10 {
     expected = hulls.get(row) else ""
     expect cell(screen, berth, 2 + row).replace(" ", "") == expected.replace(" ", "")
@@ -90,7 +94,7 @@ fn check_picture(screen: Str, app: App) {
       hulls.insert(offered_place(app, berth), hull(boat, ["┌", "╮", "└", "╯"]))
     }
 
-    check_strip(screen, berth, hulls.flat_map(lines => lines))
+    check_strip(screen, berth, app.game.night, hulls.flat_map(lines => lines))
   }
 }
 
@@ -276,6 +280,7 @@ fn watch_the_night(edit player: Player) {
       check_strip(
         screen,
         berth,
+        player.app.game.night,
         if berth == entry.berth { hulls_during(entry.event) } else { at_rest },
       )
     }
