@@ -52,7 +52,7 @@ pub fn App.move_berth(edit self, step: Int) {
 pub fn App.move_inward(edit self, step: Int) {
   (raft, boat) = (@game.raft(@berth), @game.waiting()[@choice])
   place = Size.of(@offered_place(@berth) - step) else return
-  if raft.refusal(boat) is none and raft.allows(boat, place) { @steps_in += step }
+  if raft.refusal(boat, @game.night) is none and raft.allows(boat, place) { @steps_in += step }
 }
 
 // Where the selected boat would lie in this raft.

@@ -47,7 +47,7 @@ pub fn show(edit app: App) {
 fn berth_column(game: Game, berth: Berth, boat: Boat, place: Size, is_selected: Bool) {
   proved require boat.last_night >= game.night
 
-  fits = game.raft(berth).refusal(boat) is none
+  fits = game.raft(berth).refusal(boat, game.night) is none
   strip = if is_selected and fits {
     Strip.with_outline(game, berth, boat, place)
   } else {
@@ -84,7 +84,7 @@ fn verdict(game: Game, berth: Berth, boat: Boat, place: Size) -> (Text, Style) {
   // It's only called quiet if the boat fits, and no sleep can be lost between it and the boats
   // on either side, whenever they leave. Those may still wake each other.
   claim if result.0 == "all quiet" {
-    has_room_for(game.raft(berth), boat) and every at, other in game.raft(berth).boats {
+    has_room_for(game.raft(berth), boat, game.night) and every at, other in game.raft(berth).boats {
       if at < place {
         lost_between(other, boat, game.night) == 0
       } else {
@@ -94,13 +94,13 @@ fn verdict(game: Game, berth: Berth, boat: Boat, place: Size) -> (Text, Style) {
   }
 
   // A boat that fits is quoted the forecast for this place in this raft.
-  claim if has_room_for(game.raft(berth), boat) {
+  claim if has_room_for(game.raft(berth), boat, game.night) {
     Quote { least: low, most: high, .. } =
       forecast.quote(game.raft(berth).with_boat(boat, place), place, game.night, game.woken(berth))
     result.0 == if high == 0 { "all quiet" } else { "costs {words.range(low, high)}" }
   }
 
-  if game.raft(berth).refusal(boat) is some(reason) {
+  if game.raft(berth).refusal(boat, game.night) is some(reason) {
     return (words.short_refusal(reason), styles.bad)
   }
 
@@ -156,9 +156,9 @@ fn details(game: Game, boat: Boat) -> Text {
 // Gives the reasons for the selected berth's verdict.
 fn advice(game: Game, berth: Berth, boat: Boat, place: Size) -> List<Run> {
   raft = game.raft(berth)
-  if raft.refusal(boat) is some(reason) {
-    why = Run { text: words.refusal(reason, raft, boat), style: styles.bad }
-    if game.rafts.any(other => other.refusal(boat) is none) { return [why] }
+  if raft.refusal(boat, game.night) is some(reason) {
+    why = Run { text: words.refusal(reason, raft, boat, game.night), style: styles.bad }
+    if game.rafts.any(other => other.refusal(boat, game.night) is none) { return [why] }
     return [why, Run { text: "No raft can take {boat.name} tonight. Press x to send the boat on." }]
   }
 

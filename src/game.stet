@@ -200,7 +200,7 @@ spec fn evening_went_on(before: Game, after: Game) -> Bool {
 pub fn Game.tie_up(edit self, choice: Size, berth: Berth, place: Size) {
   require @phase is :evening, choice < @waiting().size, @raft(berth).allows(@queue[choice], place)
 
-  claim succeeds == has_room_for((old self).raft(berth), (old @queue)[choice])
+  claim succeeds == has_room_for((old self).raft(berth), (old @queue)[choice], old @night)
   claim if succeeds {
     boats = (old self).raft(berth).boats
     @raft(berth).boats == boats[..place] + [(old @queue)[choice]] + boats[place..]
@@ -226,7 +226,7 @@ pub fn Game.tie_up(edit self, choice: Size, berth: Berth, place: Size) {
   arrival = @queue[choice]
   discounts =
     @newly_shifted(berth, place).map(shifted => Discount { shifted, arrival: arrival.name })
-  @rafts[Int(berth)].tie(arrival, place)
+  @rafts[Int(berth)].tie(arrival, place, @night)
   @discounts[@night].append(discounts)
   @leave_queue(choice)
 }

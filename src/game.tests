@@ -49,7 +49,7 @@ test "a boat that's refused brings nobody a discount" {
   expect game.fees == 20
 }
 
-test "every visitor would fit somewhere in an empty harbor" (seed: Seed) {
+test "every visitor would fit somewhere in an empty harbor, but for the tide" (seed: Seed) {
   for evening in schedule(seed) {
     expect evening.all(visitor => visitor.draft <= Berth.pierhead.depth)
   }

@@ -11,7 +11,7 @@ pub fn allowed_moves(game: Game) -> List<Move> {
   for choice, boat in game.waiting() {
     for berth in Berth.all {
       raft = game.raft(berth)
-      if raft.refusal(boat) is not none { continue }
+      if raft.refusal(boat, game.night) is not none { continue }
       places = raft.places_for(boat)
       for place in reverse places.innermost..=places.outermost {
         moves.push(Move { choice, berth, place })

@@ -1,37 +1,45 @@
 // A row of boats tied side by side. Only this module can change one, so its claims hold for every
 // raft in the game.
-import ./boat { Boat, Depth }
+import ./boat { Boat, Night }
+import ./tide { UsualDepth }
 
 // Any more would block the fairway.
 pub const max_boats = 5
 
 // The first boat lies against the dock.
-pub type Raft { pub readonly depth: Depth, pub readonly boats: List<Boat> }
+pub type Raft { pub readonly depth: UsualDepth, pub readonly boats: List<Boat> }
   // No boat lies outside a lighter one.
   claim every outer in 0..@boats.size {
     every inner in 0..outer { @boats[outer].kind.tons <= @boats[inner].kind.tons }
   }
-  // No boat lies in water too shallow for it.
+  // No boat draws more than the usual depth. Game, which knows the night, answers for the tide.
   claim every boat in @boats { boat.draft <= @depth }
   claim @boats.size <= max_boats
 
 pub type Refusal = too_shallow | full
 
-pub fn Raft.new(depth: Depth) -> Raft { Raft { depth, boats: [] } }
+pub fn Raft.new(depth: UsualDepth) -> Raft { Raft { depth, boats: [] } }
 
-pub spec fn has_room_for(raft: Raft, boat: Boat) -> Bool {
-  raft.boats.size < max_boats and boat.draft <= raft.depth
+// True if she'd have enough water here tonight, and on each later night of her stay.
+pub spec fn stays_afloat(raft: Raft, boat: Boat, tonight: Night) -> Bool {
+  boat.draft <= tide.depth_on(tonight, raft.depth)
+    and every night in tonight..=boat.last_night { boat.draft <= tide.depth_on(night, raft.depth) }
+}
+
+pub spec fn has_room_for(raft: Raft, boat: Boat, tonight: Night) -> Bool {
+  raft.boats.size < max_boats and stays_afloat(raft, boat, tonight)
 }
 
 // Says why the boat can't be tied anywhere in this raft, or returns none if it can.
-pub fn Raft.refusal(self, boat: Boat) -> Refusal? {
-  claim (result is none) == has_room_for(self, boat)
+pub fn Raft.refusal(self, boat: Boat, tonight: Night) -> Refusal? {
+  claim (result is none) == has_room_for(self, boat, tonight)
 
   // The reason that's given is true.
-  claim if result == :too_shallow { boat.draft > @depth }
+  claim if result == :too_shallow { not stays_afloat(self, boat, tonight) }
   claim if result == :full { @boats.size >= max_boats }
 
-  if boat.draft > @depth { return :too_shallow }
+  // She can't be moved once she's tied up, so a low tide that's still to come counts too.
+  if boat.draft > tide.least_depth(tonight, boat.last_night, @depth) { return :too_shallow }
   if @boats.size == max_boats { return :full }
   none
 }
@@ -77,10 +85,10 @@ pub fn Raft.with_boat(self, boat: Boat, place: Size) -> List<Boat> {
   boats
 }
 
-pub fn Raft.tie(edit self, boat: Boat, place: Size) {
+pub fn Raft.tie(edit self, boat: Boat, place: Size, tonight: Night) {
   require @allows(boat, place)
 
-  claim succeeds == has_room_for(old self, boat)
+  claim succeeds == has_room_for(old self, boat, tonight)
   claim if succeeds {
     // She's where she was put, and the others keep their order.
     @boats.get(place) == boat and @boats.without(place) == old @boats
@@ -90,7 +98,7 @@ pub fn Raft.tie(edit self, boat: Boat, place: Size) {
 
   claim @depth == old @depth
 
-  if @refusal(boat) is some(reason) { fail reason }
+  if @refusal(boat, tonight) is some(reason) { fail reason }
   @boats.insert(place, boat)
 }
 

@@ -19,7 +19,7 @@ pub fn boat(
 pub fn raft_of(boats: [Boat]) -> Raft {
   var raft = Raft.new(20)
   for each in boats {
-    raft.tie(each, raft.boats.size) catch e { panic("{each.name} was refused: {e}") }
+    raft.tie(each, raft.boats.size, 0) catch e { panic("{each.name} was refused: {e}") }
   }
 
   raft

@@ -90,7 +90,7 @@ fn check_picture(screen: Str, app: App) {
     var hulls = raft.boats.map(boat => hull(boat))
     if berth == app.berth
         and app.game.queue.get(app.choice) is some(boat)
-        and raft.refusal(boat) is none {
+        and raft.refusal(boat, app.game.night) is none {
       hulls.insert(offered_place(app, berth), hull(boat, ["┌", "╮", "└", "╯"]))
     }
 
@@ -135,9 +135,19 @@ fn check_log(screen: Str, game: Game, room: Size) {
 // The words under a raft, and the lines that explain them once it's selected.
 fn judgment(game: Game, berth: Berth, boat: Boat, place: Size) -> (Text, List<Text>) {
   raft = game.raft(berth).boats
-  if boat.draft > berth.depth {
-    why = "{boat.name} draws {meters(boat.draft)}, and there's only {meters(berth.depth)} here."
-    return ("too shallow", [why])
+  for night in game.night..=boat.last_night {
+    if boat.draft <= depth(berth, night) { continue }
+
+    water = meters(depth(berth, night))
+    why = if night > game.night {
+      "there'll be only {water} here at Saturday's low tide"
+    } else if days[night] == "Saturday" {
+      "there's only {water} here at tonight's low tide"
+    } else {
+      "there's only {water} here"
+    }
+
+    return ("too shallow", ["{boat.name} draws {meters(boat.draft)}, and {why}."])
   }
 
   if raft.size == 5 {
@@ -204,7 +214,8 @@ fn check_verdicts(screen: Str, app: App) {
   for berth in Berth.all {
     place = offered_place(app, berth)
     var (verdict, _) = judgment(app.game, berth, boat, place)
-    if app.game.raft(berth).refusal(boat) is none and app.game.price(berth, place) > 0 {
+    if app.game.raft(berth).refusal(boat, app.game.night) is none
+        and app.game.price(berth, place) > 0 {
       verdict.add(", ${app.game.price(berth, place)}")
     }
 
@@ -212,7 +223,7 @@ fn check_verdicts(screen: Str, app: App) {
   }
 
   var (_, advice) = judgment(app.game, app.berth, boat, offered_place(app, app.berth))
-  if app.game.rafts.all(raft => raft.refusal(boat) is not none) {
+  if app.game.rafts.all(raft => raft.refusal(boat, app.game.night) is not none) {
     advice.push("No raft can take {boat.name} tonight. Press x to send the boat on.")
   }
 

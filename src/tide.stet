@@ -13,3 +13,8 @@ pub type UsualDepth = Depth where it > fall
 pub fn depth_on(night: Night, usual: UsualDepth) -> Depth {
   if night == low_night { usual - fall } else { usual }
 }
+
+// The shallowest that the water gets during a stay.
+pub fn least_depth(tonight: Night, last_night: Night, usual: UsualDepth) -> Depth {
+  depth_on(if tonight <= low_night <= last_night { low_night } else { tonight }, usual)
+}

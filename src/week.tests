@@ -30,7 +30,9 @@ fn Model.first_shifts(self) -> List<(Text, Text)> {
 
 fn Model.play_night(edit self, night: Int) {
   for raft in 0..4 {
+    depth = [14, 20, 25, 32][raft] - if night == 5 { 3 } else { 0 }
     for boat in @rafts[raft] {
+      expect boat.draft <= depth
       @fees += boat.kind.fee - if @shifts.any(shift => shift.0 == boat.name) { 10 } else { 0 }
     }
 

@@ -2,6 +2,7 @@
 import ./boat { Boat, Crew, Depth, Hour, Night }
 import ./forecast { Clash, Quote }
 import ./raft { Raft, Refusal, max_boats }
+import ./tide
 
 const day_names: [Str; 7] = [
   "Monday", "Tuesday", "Wednesday", "Thursday", "Friday", "Saturday", "Sunday",
@@ -32,12 +33,24 @@ pub fn range(least: Int, most: Int) -> Text {
 
 pub fn short_refusal(refusal: Refusal) -> Text { refusal.name.replace("_", " ") }
 
-pub fn refusal(refusal: Refusal, raft: Raft, boat: Boat) -> Text {
+pub fn refusal(refusal: Refusal, raft: Raft, boat: Boat, tonight: Night) -> Text {
   match refusal {
-    :too_shallow =>
-      "{boat.name} draws {meters(boat.draft)}, and there's only {meters(raft.depth)} here."
+    :too_shallow => too_shallow(raft, boat, tonight)
     :full => "More than {max_boats} boats in a raft would block the fairway."
   }
+}
+
+// The line about a tide that's still to come only just fits with the longest name.
+fn too_shallow(raft: Raft, boat: Boat, tonight: Night) -> Text {
+  draws = "{boat.name} draws {meters(boat.draft)}"
+  depth = tide.depth_on(tonight, raft.depth)
+  if boat.draft <= depth {
+    low = meters(tide.depth_on(tide.low_night, raft.depth))
+    return "{draws}, and there'll be only {low} here at {day(tide.low_night)}'s low tide."
+  }
+
+  when = if tonight == tide.low_night { " at tonight's low tide" } else { "" }
+  "{draws}, and there's only {meters(depth)} here{when}."
 }
 
 fn wakes(least_hours: Int) -> Str {
