@@ -1,7 +1,8 @@
 // Saturday's low tide in real weeks, played by key at 80 by 24.
 import ./app { App }
-import ./arrivals { Seed }
-import ./boat { Night }
+import ./arrivals { Seed, schedule }
+import ./boat { Crew, Night }
+import ./game { Game }
 import ./keyboard { Player, playing }
 import ./samples
 
@@ -28,6 +29,7 @@ fn on_evening(week: Seed, night: Night) -> Player {
 
 fn check_tide(screen: Str, is_low: Bool) {
   expect screen.lines()[1] == if is_low { low_signs } else { usual_signs }
+  expect screen.lines()[0].contains("low tide") == is_low
 }
 
 test "the water is low from Saturday evening through Sunday morning, and at no other time" {
@@ -90,4 +92,23 @@ test "a boat that no raft could keep afloat through Saturday is offered the way 
     "Mabel draws 3.0m, and there'll be only 2.9m here at Saturday's low tide.",
     "No raft can take Mabel tonight. Press x to send the boat on.",
   ]
+}
+
+test "the heading has room for the tide beside the longest fees and goodwill" {
+  // Twenty schooners come on Saturday, and each raft loses 24 hours to crossings and 30 to
+  // departures.
+  var evenings = schedule(1)
+  evenings[saturday] = List.filled_by(20, at => {
+    crew: Crew = if at % 5 < 2 { :family } else { :revelers }
+    samples.boat("Boat{at}", :schooner, 10, crew, saturday, earliest: 4 + at % 5)
+  })
+
+  var player = Player.new(App { seed: 1, game: Game.new(evenings) })
+  expect player.press("{"x".repeat(13)} \r".repeat(saturday)).lines()[0]
+    == " Saturday evening low tide  night 6 of 7  Fees $0     Goodwill  30 ██████░░░░░░"
+  expect player.press("1     2     3     4      ").lines()[0]
+    == " Sunday morning   low tide  night 6 of 7  Fees $1,400 Goodwill -186 ░░░░░░░░░░░░"
+
+  accounts = player.press("\r")
+  expect accounts.contains("You're dismissed.") and not accounts.contains("low tide")
 }

@@ -55,9 +55,10 @@ fn check_heading(screen: Str, game: Game) {
     :morning | :over => "{days[game.night + 1]} morning"
   }
 
+  tide = if days[game.night] == "Saturday" and game.phase is not :over { " low tide" } else { "" }
   cells = List.filled_by(12, at => if game.goodwill() > 5 * at { "█" } else { "░" })
   expect squeezed(screen.lines()[0])
-    == "{when} night {game.night + 1} of 7 Fees ${game.fees.with_commas()} Goodwill {game.goodwill()} {cells.join("")}"
+    == "{when}{tide} night {game.night + 1} of 7 Fees ${game.fees.with_commas()} Goodwill {game.goodwill()} {cells.join("")}"
 }
 
 // The two rows of a boat in the picture, between these marks.

@@ -8,6 +8,7 @@ import ./game { Game, Phase }
 import ./night_view
 import ./pages
 import ./styles
+import ./tide
 import ./words
 
 const width = 80
@@ -87,11 +88,16 @@ fn heading(game: Game) {
   goodwill = game.goodwill()
   filled = goodwill.ceil_div(goodwill_per_cell).clamp(0, meter_cells)
   mood = if goodwill <= low_goodwill { styles.bad } else { styles.good }
+
+  // The gaps close up to make room for the tide. The final accounts have no signs to explain.
+  is_low_tide = game.night == tide.low_night and game.phase is not :over
+  (time_width, night_width, fees_width) = if is_low_tide { (18, 14, 12) } else { (22, 16, 15) }
   ui.styled_text(
     [
-      Run { text: " {time_of_week(game)}".pad_end(22), style: styles.strong },
-      Run { text: "night {game.night + 1} of 7".pad_end(16), style: styles.muted },
-      Run { text: "Fees {words.dollars(game.fees)}".pad_end(15) },
+      Run { text: " {time_of_week(game)}".pad_end(time_width), style: styles.strong },
+      Run { text: if is_low_tide { "low tide  " } else { "" }, style: styles.risky },
+      Run { text: "night {game.night + 1} of 7".pad_end(night_width), style: styles.muted },
+      Run { text: "Fees {words.dollars(game.fees)}".pad_end(fees_width) },
       Run { text: "Goodwill {"{goodwill}".pad_start(3)} " },
       Run { text: "█".repeat(filled), style: mood },
       Run { text: "░".repeat(meter_cells - filled), style: styles.muted },
