@@ -8,9 +8,9 @@ import ./styles
 import ./words
 
 const welcome = """
-  The marina is full, and it's the holiday week. Tie each visitor up in a raft, or send it away. Every boat pays by the night.
+  The marina is full, and it's the holiday week. Tie each visitor up in a raft, or send it away. Every boat pays by the night. On Saturday night, a low tide takes 0.3m of water from every raft.
 
-  A boat can't lie outside a lighter one, or in water too shallow for it. She can slip inside any that are no heavier: i moves her in, and o out. Each boat that she shifts gets $10 off that night's fee, once a night. Under each raft is what she'd cost there, in goodwill and in dollars.
+  A boat can't lie outside a lighter one, or in water too shallow for it on any night of her stay. She can slip inside any boats that are no heavier: i moves her in, and o out. Each boat that she shifts gets $10 off that night's fee, once a night. Under each raft is what she'd cost there, in goodwill and in dollars.
 
   Crews come home at bedtime, over every deck between theirs and the dock, and wake whoever is already asleep. A boat that leaves before 8am wakes everyone farther out. Then the raft closes up.
 
@@ -48,7 +48,7 @@ pub table keys(page: Page) -> Str {
 }
 
 fn help() {
-  ui.panel("Rafted for the Night", height: :fill, gap: 1, padding: (2, 1), () => {
+  ui.panel("Rafted for the Night", height: :fill, gap: 1, padding: (2, 0), () => {
     ui.text(welcome)
     ui.text(legend, style: styles.risky)
   })
