@@ -9,6 +9,7 @@ import ./samples
 const thursday = 3
 const friday = 4
 const saturday = 5
+const sunday = 6
 
 const usual_signs = " 1 Slipway 1.4m      2 Chandlery 2.0m    3 Fuel dock 2.5m    4 Pierhead 3.2m"
 const low_signs = " 1 Slipway 1.1m      2 Chandlery 1.7m    3 Fuel dock 2.2m    4 Pierhead 2.9m"
@@ -111,4 +112,77 @@ test "the heading has room for the tide beside the longest fees and goodwill" {
 
   accounts = player.press("\r")
   expect accounts.contains("You're dismissed.") and not accounts.contains("low tide")
+}
+
+// Ties this boat up at the raft with this number, where it has to have this verdict.
+fn Player.tie(edit self, name: Str, raft: Int, verdict: Str = "all quiet") {
+  _ = @call(name)
+  screen = @press("{raft}")
+  expect screen.contains("▲ {verdict} ▲") and screen.contains("┌ {name}")
+  _ = @press(" ")
+}
+
+fn squeezed(text: Str) -> Text { text.words().list().join(" ") }
+
+fn check_morning(screen: Str, day: Str, fees: Int, goodwill: Int) {
+  heading = squeezed(screen.lines()[0])
+  expect heading.starts_with("{day} morning")
+  expect heading.contains("Fees ${fees} Goodwill {goodwill} ")
+}
+
+// Sends every other boat away, and expects these final accounts.
+fn Player.check_week(edit self, fees: Int, goodwill: Int, score: Int) {
+  while @app.game.phase is not :over {
+    _ = @sleep()
+    _ = @press("\r")
+  }
+
+  accounts = squeezed(@press(""))
+  expect accounts.contains("│ Fees {fees} │") and accounts.contains("│ Goodwill, {goodwill} × 5 ")
+  expect accounts.contains("│ Score {score} │")
+}
+
+test "a boat may draw exactly the lower depth, and the tide doesn't wake her" {
+  var player = on_evening(21, saturday)
+  player.tie("Bluebell", 1)
+  morning = player.sleep()
+  check_morning(morning, "Sunday", 30, 31)
+  check_tide(morning, true)
+  check_tide(player.press("\r"), false)
+}
+
+test "at low tide the deepest boats fit nowhere" {
+  var player = on_evening(21, saturday)
+  screen = player.call("Mabel")
+  expect verdicts(screen) == ["too shallow", "too shallow", "too shallow", "too shallow"]
+  expect advice_on(screen).last() == "No raft can take Mabel tonight. Press x to send the boat on."
+  player.tie("Doris", 4)
+  player.check_week(140, 31, 295)
+}
+
+test "the lower depth holds at every place in a raft" {
+  var player = on_evening(11, saturday)
+  player.tie("Skylark", 3)
+  expect player.press("").contains("► Fulmar")
+  player.check_refused()
+  player.tie("Driftwood", 3, "all quiet, $10")
+  expect samples.names(player.app.game.raft(:fuel_dock).boats) == "Driftwood Skylark"
+  check_morning(player.sleep(), "Sunday", 45, 31)
+  player.check_week(85, 32, 245)
+}
+
+test "a boat that leaves on Saturday morning has the usual depth" {
+  var player = on_evening(34, friday)
+  player.tie("Eider", 3)
+  morning = player.sleep()
+  check_morning(morning, "Saturday", 35, 31)
+  check_tide(morning, false)
+  check_tide(player.press("\r"), true)
+}
+
+test "Sunday's arrivals have the usual depths" {
+  var player = on_evening(23, sunday)
+  player.tie("Overdraft", 4)
+  player.tie("Whimbrel", 2)
+  player.check_week(105, 32, 265)
 }
