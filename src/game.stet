@@ -2,7 +2,7 @@
 import ./arrivals { Schedule, is_playable }
 import ./boat { Boat, Kind, Night, final_night }
 import ./event { Action, Event }
-import ./raft { Raft, has_room_for }
+import ./raft { Raft, floats_on, has_room_for }
 import ./tide { UsualDepth }
 
 // The places along the dock where a raft can lie.
@@ -11,6 +11,14 @@ pub table Berth | title: Str  | depth: UsualDepth {
   chandlery     | "Chandlery" | 20
   fuel_dock     | "Fuel dock" | 25
   pierhead      | "Pierhead"  | 32
+}
+
+// Every berth has 0.3m less water on Saturday night, and its usual depth on the other six.
+claim every berth: Berth {
+  every night in 0..7 {
+    tide.depth_on(night, berth.depth)
+      == if night == 5 { [11, 17, 22, 29][Int(berth)] } else { [14, 20, 25, 32][Int(berth)] }
+  }
 }
 
 // The player chooses among this many boats at the head of the queue.
@@ -60,6 +68,13 @@ pub type Game {
 }
   // Each raft keeps to the depth of the berth where it lies.
   claim every berth: Berth { @rafts[Int(berth)].depth == berth.depth }
+  // No boat lies in water too shallow for it, tonight or on any night of its stay.
+  claim every berth: Berth {
+    every boat in @rafts[Int(berth)].boats {
+      boat.draft <= tide.depth_on(@night, berth.depth)
+        and every night in @night..=boat.last_night { floats_on(night, berth.depth, boat) }
+    }
+  }
   claim is_playable(@schedule)
   // There's a boat to place all evening, and none is left waiting when night falls.
   claim (@phase is :evening) == (@queue.size > 0)
@@ -444,6 +459,10 @@ pub fn Game.leave_morning(edit self) {
   if @night == final_night or @goodwill() <= 0 {
     @phase = :over
     return
+  }
+
+  prove every berth: Berth {
+    every boat in @raft(berth).boats { floats_on(@night + 1, berth.depth, boat) }
   }
 
   @night += 1

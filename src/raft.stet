@@ -20,10 +20,16 @@ pub type Refusal = too_shallow | full
 
 pub fn Raft.new(depth: UsualDepth) -> Raft { Raft { depth, boats: [] } }
 
+pub spec fn floats_on(night: Night, usual: UsualDepth, boat: Boat) -> Bool {
+  opaque
+
+  boat.draft <= tide.depth_on(night, usual)
+}
+
 // True if she'd have enough water here tonight, and on each later night of her stay.
 pub spec fn stays_afloat(raft: Raft, boat: Boat, tonight: Night) -> Bool {
-  boat.draft <= tide.depth_on(tonight, raft.depth)
-    and every night in tonight..=boat.last_night { boat.draft <= tide.depth_on(night, raft.depth) }
+  floats_on(tonight, raft.depth, boat)
+    and every night in tonight..=boat.last_night { floats_on(night, raft.depth, boat) }
 }
 
 pub spec fn has_room_for(raft: Raft, boat: Boat, tonight: Night) -> Bool {
@@ -37,6 +43,8 @@ pub fn Raft.refusal(self, boat: Boat, tonight: Night) -> Refusal? {
   // The reason that's given is true.
   claim if result == :too_shallow { not stays_afloat(self, boat, tonight) }
   claim if result == :full { @boats.size >= max_boats }
+
+  prove floats_on(tide.low_night, @depth, boat) == (boat.draft <= @depth - tide.fall)
 
   // She can't be moved once she's tied up, so a low tide that's still to come counts too.
   if boat.draft > tide.least_depth(tonight, boat.last_night, @depth) { return :too_shallow }
