@@ -32,6 +32,7 @@ It needs a UTF-8 terminal of at least 80 by 24, and it saves nothing.
 
 ## How to play
 - A boat can't lie outside a lighter one, or in water too shallow for it. A raft holds five.
+- On Saturday night a low tide takes 0.3m from every raft. The signs show that from Saturday evening through Sunday morning. A boat that will be there that night has to float in the lower depth, even if she comes on Thursday or Friday.
 - An arrival can slip inside any boats that are no heavier, and they each shift one place out. A shifted boat gets $10 off that night's fee, once a night.
 - Each crew comes home at its bedtime (☾), over every deck between its own and the dock. A crew that's already in bed loses the hours since its own bedtime.
 - A boat leaves at some hour in the window that it gave. If that's before 8am, everyone farther out loses the hours until 8. Then the raft closes up.
@@ -44,6 +45,7 @@ It needs a UTF-8 terminal of at least 80 by 24, and it saves nothing.
 Each proof covers every input, but stops where its entry says. That a key makes the move that you chose, which place is offered, and that the night's clock keeps running, are only tested.
 
 - **Rafts.** No boat ever lies outside a lighter one, or in water too shallow for it. A boat may take just the places with no lighter boat inside her and no heavier one outside, and there's always one. If she fits the raft, she's accepted at any of them, and the others keep their order. A refusal changes nothing, and its reason (too shallow or full) is true.
+- **The tide.** Every raft has 0.3m less water on Saturday night, and its usual depth on the other six. A boat is refused as too shallow just if some night of her stay would leave her aground there, and no boat is ever left aground. Going on to the next evening, when the water changes, moves no boat, and adds no complaint or fee. The signs, the heading and the advice about depth are only tested.
 - **Closing up.** When a boat leaves, the others close up in the same order. No other boat moves or goes missing, by day or night. Drawing them is only tested.
 - **Discounts.** Just the boats that are shifted get one, for the first arrival that shifted them that evening, and no boat gets two in a night. Each move adds just its price to the night's discounts, and they come off the fees at nightfall. Boats are told apart by name. Printing the price, the log's lines and the week's total is only tested.
 - **Complaints.** Every complaint belongs to one crossing or departure, in the raft as it lay at that moment. It comes from a crew that this woke, and is for just the hours that the rules above give. Every crew that it woke complains, once. Each complaint gets a line of the log, which is signed by that crew and names the boat that woke it, and the crossing or departure with its hour. Spelling that hour, the cost in the margin, and putting the lines on the screen are only tested.
@@ -54,11 +56,11 @@ Each proof covers every input, but stops where its entry says. That a key makes 
 - **Never stuck.** Every evening has a boat to place, and each one that's dealt with shortens the queue. Every night comes to its morning without a crash. The week ends after Sunday night or on a morning with no goodwill, and no sooner. Adding up the goodwill is only tested.
 
 ## What's only tested
-- **Whole weeks.** Random weeks are compared with a separate hour-by-hour model, for their complaints, fees, discounts and goodwill.
+- **Whole weeks.** Random weeks are compared with a separate hour-by-hour model, for their complaints, fees, discounts and goodwill. It also checks that each boat has enough water every night.
 - **That a berth costs what the forecast said.** Random rafts are played out at every hour that their boats could leave, with the newcomer at each place in the raft and alone. The least and the most goodwill that's lost have to be just the quote's, and the advice has to name just the crews whose thanks went missing. The quotes of random weeks, and each line of advice about sleep, are held up to real play too. A stay that's cut short by a dismissal is only checked for its sleep.
 - **That the dollars you're shown are the dollars you lose.** In random weeks, the prices on the screen are added up and compared with each night's fees.
 - **That a stray key can't spoil the week.** Each key that closes a page or a report is pressed again, and mustn't deal with a boat. Under random keys and sizes of terminal, q has to ask just when a week is under way.
-- **That the screens tell the truth.** Random weeks are played, and the heading, the picture, the verdicts and their reasons, the waiting list, the log and the final accounts are read back against the game. Each rank is checked on both sides of its score. The animation and the verdicts' colors have only examples, and the other colors have no test.
+- **That the screens tell the truth.** Random weeks are played, and the heading, the signs, the picture, the verdicts and their reasons, the waiting list, the log and the final accounts are read back against the game. Each rank is checked on both sides of its score. The animation and the verdicts' colors have only examples, and the other colors have no test.
 - **That no screen gives away a boat's real hour.** Two weeks that differ only in those hours have to look the same, colors included, until the morning when the first such boat is due to leave.
 - **That a night is the same watched or skipped,** at any point in it, and that no event goes by unseen while you watch.
 - **That the week's number decides the week,** from the command line and on a replay.
