@@ -45,7 +45,7 @@ It needs a UTF-8 terminal of at least 80 by 24, and it saves nothing.
 Each proof covers every input, but stops where its entry says. That a key makes the move that you chose, which place is offered, and that the night's clock keeps running, are only tested.
 
 - **Rafts.** No boat ever lies outside a lighter one, or in water too shallow for it. A boat may take just the places with no lighter boat inside her and no heavier one outside, and there's always one. If she fits the raft, she's accepted at any of them, and the others keep their order. A refusal changes nothing, and its reason (too shallow or full) is true.
-- **The tide.** Every raft has 0.3m less water on Saturday night, and its usual depth on the other six. A boat is refused as too shallow just if some night of her stay would leave her aground there, and no boat is ever left aground. Going on to the next evening, when the water changes, moves no boat, and adds no complaint or fee. The signs, the heading and the advice about depth are only tested.
+- **The tide.** Every raft has 0.3m less water on Saturday night, and its usual depth on the other six. A boat is refused as too shallow only if some night of her stay would leave her aground there, and no boat is ever left aground. Going on to the next evening, when the water changes, moves no boat, and adds no complaint or fee. The signs, the heading and the advice about depth are only tested.
 - **Closing up.** When a boat leaves, the others close up in the same order. No other boat moves or goes missing, by day or night. Drawing them is only tested.
 - **Discounts.** Just the boats that are shifted get one, for the first arrival that shifted them that evening, and no boat gets two in a night. Each move adds just its price to the night's discounts, and they come off the fees at nightfall. Boats are told apart by name. Printing the price, the log's lines and the week's total is only tested.
 - **Complaints.** Every complaint belongs to one crossing or departure, in the raft as it lay at that moment. It comes from a crew that this woke, and is for just the hours that the rules above give. Every crew that it woke complains, once. Each complaint gets a line of the log, which is signed by that crew and names the boat that woke it, and the crossing or departure with its hour. Spelling that hour, the cost in the margin, and putting the lines on the screen are only tested.
