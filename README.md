@@ -42,18 +42,28 @@ It needs a UTF-8 terminal of at least 80 by 24, and it saves nothing.
 - Your score is the fees after discounts, and 5 for each goodwill that's left. 2,500 makes you Harbormaster.
 
 ## What's proved
-Each proof covers every input, but stops where its entry says. That a key makes the move that you chose, which place is offered, and that the night's clock keeps running, are only tested.
+These rules are proved for every week and every way of playing it. The proofs are about the game underneath the screen, and [where they stop](#where-the-proofs-stop) is listed after them.
 
-- **Rafts.** No boat ever lies outside a lighter one, or in water too shallow for it. A boat may take just the places with no lighter boat inside her and no heavier one outside, and there's always one. If she fits the raft, she's accepted at any of them, and the others keep their order. A refusal changes nothing, and its reason (too shallow or full) is true.
-- **The tide.** Every raft has 0.3m less water on Saturday night, and its usual depth on the other six. A boat is refused as too shallow only if some night of her stay would leave her aground there, and no boat is ever left aground. Going on to the next evening, when the water changes, moves no boat, and adds no complaint or fee. The signs, the heading and the advice about depth are only tested.
-- **Closing up.** When a boat leaves, the others close up in the same order. No other boat moves or goes missing, by day or night. Drawing them is only tested.
-- **Discounts.** Just the boats that are shifted get one, for the first arrival that shifted them that evening, and no boat gets two in a night. Each move adds just its price to the night's discounts, and they come off the fees at nightfall. Boats are told apart by name. Printing the price, the log's lines and the week's total is only tested.
-- **Complaints.** Every complaint belongs to one crossing or departure, in the raft as it lay at that moment. It comes from a crew that this woke, and is for just the hours that the rules above give. Every crew that it woke complains, once. Each complaint gets a line of the log, which is signed by that crew and names the boat that woke it, and the crossing or departure with its hour. Spelling that hour, the cost in the margin, and putting the lines on the screen are only tested.
-- **The night.** When night falls, each boat that's tied up pays once. Each crew with a deck to cross comes home once, in order of bedtime. Then the boats leave in order of time, the outermost first in a tie. A boat leaves on the morning that it gave, and its hour is within its window. Skipping the night loses no boat, fee or entry of the log. That it gives the very same night as watching is only tested.
-- **Thanks.** A crew gives thanks as it leaves just if no complaint so far bears its boat's name. That no two boats share a name is only tested.
-- **The quote.** At any place, if no more boats come and her stay is played out, the range holds the goodwill that the berth will cost in sleep and thanks, whenever the boats really leave. Each end is the cost at hours that their windows allow. A crew's thanks are counted as at stake just if it could lose them, and a crew counts as woken already just if a complaint bears its boat's name. None of this depends on the real hours. A boat that fits is quoted that range, or "all quiet", and it's only called quiet if it can't wake the boats on either side, or be woken by them. These proofs go by a formula for what a berth costs. That a played week charges what the formula says, that each verdict stands under its own raft, and that the advice prints the right names, are only tested.
-- **The sleep.** The advice's figures, boat by boat and added up, hold the sleep that the newcomer and the other boats will cost each other, whenever they really leave. For one boat, or for all those on one side of her, each end is the cost at hours that their windows allow. None of them depends on the real hours. This goes by a formula too, and printing the figures is only tested.
-- **Never stuck.** Every evening has a boat to place, and each one that's dealt with shortens the queue. Every night comes to its morning without a crash. The week ends after Sunday night or on a morning with no goodwill, and no sooner. Adding up the goodwill is only tested.
+- **Rafts.** No boat ever lies outside a lighter one. If a raft has the water and the room for an arrival, she's accepted at any place that keeps this order, and there's always one. The others keep their order as she slips in. A refusal changes nothing, and its reason (too shallow or full) is true.
+- **Depth and the tide.** Every raft has 0.3m less water on Saturday night, and its usual depth on the other six. No boat is ever aground. A boat is refused as too shallow only if she'd be aground there on some night of her stay. The change of water moves no boat, and adds no complaint or fee.
+- **Closing up.** When a boat leaves, the others close up in the same order. No boat goes missing, and none moves except to close up or to let an arrival in.
+- **Fees and discounts.** At nightfall, each boat that's tied up pays once. A boat gets $10 off if she was shifted that evening, and never more. The discount names the first arrival that shifted her. A move adds exactly its price to the night's discounts.
+- **The night.** Each crew with a deck to cross comes home once, in order of bedtime. Then the boats leave in order of time, the outermost first in a tie. Each leaves on the morning that it gave, within its window. Skipping the night loses no boat, fee or entry of the log.
+- **Complaints.** A crossing or departure draws one complaint from each crew that it woke, and from no other, for the hours that "How to play" gives. The complaint is signed by that crew, and names the boat that woke it, what that boat did, and when.
+- **Thanks.** A crew gives thanks as it leaves if it has never complained, and otherwise doesn't.
+- **The quote under a raft.** If no more boats come and she stays her full time, the goodwill that a berth costs is within its quote, whenever the boats really leave. Both ends of the range can happen. "All quiet" means that she fits, and can't wake the boats on either side or be woken by them. The thanks at stake are exactly those that she could cost you.
+- **The sleep behind the advice.** The sleep that she and another boat will cost each other is within the range that's worked out for that pair, and both ends can happen. The same goes for all the boats on one side of her, added up.
+- **No peeking.** Neither the quote nor those ranges depend on the hour when a boat will really leave.
+- **Never stuck.** Every evening has a boat to place, and each one that you deal with shortens the queue. Every night comes to its morning. The week ends after Sunday night or on a morning with no goodwill, and no sooner.
+
+### Where the proofs stop
+These parts of the rules above are only tested.
+- **What you see.** That's the signs, the heading, the picture, the advice and the log, and the printing of every hour, price and range, even in a quote or a complaint. It includes choosing which raft a quote stands under, and which boats the advice is about.
+- **What you press.** That's which boats and which place you're offered, and that a key makes the move that you chose.
+- **That a forecast matches real play.** The quote and the sleep are proved against a formula for what a berth costs. That a played week charges the same is tested.
+- **The totals.** That's adding up the goodwill, the week's discounts and the score.
+- **That no two boats share a name.** Discounts and thanks tell boats apart by name.
+- **The night's clock.** It keeps running, and a skipped night is the very same as a watched one.
 
 ## What's only tested
 - **Whole weeks.** Random weeks are compared with a separate hour-by-hour model, for their complaints, fees, discounts and goodwill. It also checks that each boat has enough water every night.
