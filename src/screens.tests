@@ -2,7 +2,7 @@
 // is worked out here, without the views or words.stet, so that a slip in those can't be in both.
 import random
 import ./app { App }
-import ./arrivals { Seed }
+import ./arrivals { Schedule, Seed, schedule }
 import ./boat { Boat, Night }
 import ./event { Event }
 import ./forecast { clash, quote }
@@ -332,7 +332,42 @@ fn gossip(entry: Entry) -> Text {
   "They're still talking about {event.mover().name}'s {event.action.name} at {clock(event.hour())} on {day}."
 }
 
-fn read_the_accounts(edit player: Player) {
+fn ceiling_of(evenings: Schedule) -> Int {
+  var total = 150
+  for arrives, boats in evenings {
+    for boat in boats {
+      stay = List.filled_by(boat.last_night - arrives + 1, nights => arrives + nights)
+      if Berth.all.any(berth => stay.all(night => boat.draft <= depth(berth, night))) {
+        total += stay.sum(_ => boat.kind.fee) + 5
+      }
+    }
+  }
+
+  total
+}
+
+const ranks: List<(Int, Text)> = [
+  (1400, "Dockhand"),
+  (2000, "Berthing Master"),
+  (2500, "Harbormaster"),
+  (2800, "Harbor Legend"),
+]
+
+// The lines that end a verdict: a goal that's within the ceiling, and the first rank that isn't.
+fn prospects(score: Int, ceiling: Int) -> List<Text> {
+  var lines = List<Text>()
+  if ranks.first_where(rank => score < rank.0 <= ceiling) is some((least, title)) {
+    lines.push("A score of {least.with_commas()} makes a {title}.")
+  }
+
+  if ranks.first_where(rank => rank.0 > ceiling) is some((_, title)) {
+    lines.push("This week can't score over {ceiling.with_commas()}, so it makes no {title}.")
+  }
+
+  lines
+}
+
+fn read_the_accounts(edit player: Player, evenings: Schedule) {
   (screen, game) = (player.press(""), player.app.game)
   check_heading(screen, game)
   expect screen.lines()[1].contains(" Week {player.app.seed} ")
@@ -345,6 +380,11 @@ fn read_the_accounts(edit player: Player) {
   expect lines.has(logbook.tally(game.log))
   expect lines.has("You sent {game.sent_away.with_noun("boat", "boats")} away.")
   expect (lines[0] == "You're dismissed.") == (goodwill <= 0)
+
+  (score, ceiling) = (game.fees + goodwill * 5, ceiling_of(evenings))
+  verdict_end = lines.find("Fees {game.fees.with_commas()}") else panic("it has no fees")
+  expect score <= ceiling
+  expect lines[2..verdict_end] == if goodwill > 0 { prospects(score, ceiling) } else { [] }
 
   dollars_off = 10 * List.filled_by(7, night => game.discounts_given(night).size).sum()
   expect lines.filter(line => line.contains("discount")).join("")
@@ -365,5 +405,23 @@ test "every screen of a week tells the truth" (seed: Seed, player_seed: u8) {
   }
 
   read_the_logbook(edit player)
-  read_the_accounts(edit player)
+  read_the_accounts(edit player, schedule(seed))
+}
+
+// Few real weeks have a ceiling below any rank, so these have only some of each evening's boats.
+test "the accounts of a lean week set no goal above its ceiling" (seed: Seed, player_seed: u8) {
+  for most_boats in 1..=11 {
+    var evenings = schedule(seed), rng = random.new(player_seed)
+    for edit boats in evenings { boats.truncate(most_boats) }
+
+    var game = Game.new(evenings)
+    while game.phase is not :over {
+      while game.phase is :evening { make_move(edit game, random_move(game, edit rng)) }
+      game.finish_night()
+      game.leave_morning()
+    }
+
+    var player = Player.new(App { seed, game })
+    read_the_accounts(edit player, evenings)
+  }
 }
