@@ -17,6 +17,7 @@
 11. A night's discounts are exactly the dollars that I was shown for that evening's moves, and no boat gets more than $10 off a night.
 12. A raft's sign gives the depth that it has that night.
 13. The tide wakes nobody, and changes no week's boats, fees, bedtimes or hours of leaving.
+14. No play of a week scores above its ceiling, and the final accounts never set me a goal above it.
 
 ## Other rules
 - Up to three boats wait at once, and the player takes them in any order.
@@ -42,5 +43,6 @@
 - Goodwill has no ceiling, and may dip below zero in the night. It's judged only in the morning, including the last one.
 - A week's visitors, and the hours when they really leave, are fixed by its number before any is placed. Heavy boats and anglers tend to leave early.
 - Dockhand starts at 1,400, Berthing Master at 2,000, Harbormaster at 2,500 and Harbor Legend at 2,800.
+- The verdict names the next rank as a goal unless its score is above the week's ceiling, and ends with the lowest rank whose score is. A score that equals the ceiling isn't above it. A dismissal has neither line.
 - A week is under way from when its first boat is dealt with until its final accounts.
 - While the terminal is smaller than 80 by 24, the game is paused. The question before quitting can still be asked and answered, even where its words don't fit, and it stays up through a change of size.

@@ -40,6 +40,7 @@ It needs a UTF-8 terminal of at least 80 by 24, and it saves nothing.
 - Under each raft is the least and the most goodwill that the selected boat would cost at the place that's offered there, compared with a raft to itself, if no more boats came. That's the sleep lost between it and the boats on either side over its whole stay, and 1 for each crew, its own included, that would have given thanks and now wouldn't. A crew that's been woken already, or would be woken anyway, has no thanks to lose. Any dollars after that are what it would add to tonight's discounts.
 - The advice for the selected raft gives the sleep boat by boat, says who wakes whom, and names each crew whose thanks are at stake.
 - Your score is the fees after discounts, and 5 for each goodwill that's left. 2,500 makes you Harbormaster.
+- Some weeks can't give every rank, and the final accounts say so. A week's ceiling is 150 for the starting goodwill, and all the fees and 5 for the thanks of each boat that some raft has the water for throughout her stay. It ignores full rafts, discounts and complaints, so a rank within it may still be out of reach.
 
 ## What's proved
 These rules are proved for every week and every way of playing it. The proofs are about the game underneath the screen, and [where they stop](#where-the-proofs-stop) is listed after them.

@@ -19,12 +19,19 @@ pub fn show(edit app: App) {
 }
 
 fn verdict(game: Game) {
-  points = score.points(game)
+  (points, ceiling) = (score.points(game), score.ceiling(game.schedule))
   ui.column(() => if score.rank(points, game.goodwill()) is some(rank) {
     ui.label("The committee names you {rank.title}.", style: styles.strong)
     ui.label(rank.remark, style: styles.good)
-    if score.next_rank(points) is some(next) {
+    if score.goal(points, ceiling) is some(next) {
       ui.label("A score of {next.least.with_commas()} makes a {next.title}.", style: styles.muted)
+    }
+
+    if score.next_rank(ceiling) is some(beyond) {
+      ui.label(
+        "This week can't score over {ceiling.with_commas()}, so it makes no {beyond.title}.",
+        style: styles.muted,
+      )
     }
   } else {
     ui.label("You're dismissed.", style: styles.strong)

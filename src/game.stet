@@ -50,7 +50,7 @@ pub fn Entry.goodwill(self) -> Int {
 }
 
 pub type Game {
-  schedule: Schedule,
+  pub readonly schedule: Schedule,
   pub readonly night: Night = 0,
   pub readonly phase: Phase = :evening,
   // One for each Berth, in order.

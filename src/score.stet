@@ -1,5 +1,8 @@
 // How a finished week is judged.
-import ./game { Game }
+import ./arrivals { Schedule }
+import ./boat { Boat, Night }
+import ./game { Berth, Game, starting_goodwill }
+import ./tide
 
 pub const points_per_goodwill = 5
 
@@ -14,6 +17,25 @@ pub table Rank | least: Int | title: Str        | remark: Str {
 
 pub fn points(game: Game) -> Int { game.fees + points_per_goodwill * game.goodwill() }
 
+// All her fees and her thanks, unless no raft has the water for her whole stay.
+fn most_from(boat: Boat, arrives: Night) -> Int {
+  has_water =
+    Berth.all.any(berth => boat.draft <= tide.least_depth(arrives, boat.last_night, berth.depth))
+  if has_water {
+    boat.kind.fee * (boat.last_night - arrives + 1) + points_per_goodwill
+  } else {
+    0
+  }
+}
+
+// No play of the week scores more. It ignores full rafts, discounts and complaints, so the best
+// play may score less.
+pub fn ceiling(schedule: Schedule) -> Int {
+  var total = points_per_goodwill * starting_goodwill
+  for night, boats in schedule { total += boats.sum(boat => most_from(boat, night)) }
+  total
+}
+
 // Returns none if the goodwill ran out, whatever the fees were.
 pub fn rank(points: Int, goodwill: Int) -> Rank? {
   if goodwill <= 0 { none } else { Rank.all.last_where(rank => rank.least <= points) }
@@ -21,5 +43,12 @@ pub fn rank(points: Int, goodwill: Int) -> Rank? {
 
 pub fn next_rank(points: Int) -> Rank? { Rank.all.first_where(rank => rank.least > points) }
 
+// The rank to aim for next, unless the week can't give it.
+pub fn goal(points: Int, ceiling: Int) -> Rank? {
+  next = try next_rank(points)
+  if next.least <= ceiling { next } else { none }
+}
+
 expect rank(2499, 1) == :berth_master and rank(2500, 1) == :master and rank(9000, 0) is none
 expect next_rank(2500) == :legend and next_rank(2800) is none
+expect goal(2500, 2800) == :legend and goal(2500, 2799) is none

@@ -282,9 +282,11 @@ test "the heading has the day, the fees and the goodwill" {
 }
 
 test "the committee gives the rank that the score earned, and names the next" {
-  // Four nights of five schooners pay $1,400, and their crews' thanks make 35 goodwill.
-  var player = playing(["A", "B", "C", "D", "E"].map(name => boat(name, :schooner, last_night: 3)))
-  screen = player.press("4      \r" + "x \r".repeat(6))
+  // Four nights of five schooners pay $1,400, and their crews' thanks make 35 goodwill. The two
+  // that are sent away would have paid for the next rank.
+  schooners = ["A", "B", "C", "D", "E", "F", "G"].map(name => boat(name, :schooner, last_night: 3))
+  var player = playing(schooners)
+  screen = player.press("4     xx \r" + "x \r".repeat(6))
   expect screen.contains("The committee names you Dockhand.")
   expect screen.contains("A score of 2,000 makes a Berthing Master.")
   expect not screen.contains("still talking")
