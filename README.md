@@ -55,14 +55,15 @@ These rules are proved for every week and every way of playing it. The proofs ar
 - **The quote under a raft.** If no more boats come and she stays her full time, the goodwill that a berth costs is within its quote, whenever the boats really leave. Both ends of the range can happen. "All quiet" means that she fits, and can't wake the boats on either side or be woken by them. The thanks at stake are exactly those that she could cost you.
 - **The sleep behind the advice.** The sleep that she and another boat will cost each other is within the range that's worked out for that pair, and both ends can happen. The same goes for all the boats on one side of her, added up.
 - **No peeking.** Neither the quote nor those ranges depend on the hour when a boat will really leave.
+- **The ceiling.** A week's ceiling is just what "How to play" says, and no move changes it. No play of the week scores above it. The goal is the next rank above your score, if that's within the ceiling, and otherwise there's none. The rank that's ruled out is the lowest above the ceiling.
 - **Never stuck.** Every evening has a boat to place, and each one that you deal with shortens the queue. Every night comes to its morning. The week ends after Sunday night or on a morning with no goodwill, and no sooner.
 
 ### Where the proofs stop
 These parts of the rules above are only tested.
-- **What you see.** That's the signs, the heading, the picture, the advice and the log, and the printing of every hour, price and range, even in a quote or a complaint. It includes choosing which raft a quote stands under, and which boats the advice is about.
+- **What you see.** That's the signs, the heading, the picture, the advice, the log and the final accounts, and the printing of every hour, price and range, even in a quote or a complaint. It includes choosing which raft a quote stands under, which boats the advice is about, and that the accounts give this week's goal and the rank that it rules out.
 - **What you press.** That's which boats and which place you're offered, and that a key makes the move that you chose.
 - **That a forecast matches real play.** The quote and the sleep are proved against a formula for what a berth costs. That a played week charges the same is tested.
-- **The totals.** That's adding up the goodwill, the week's discounts and the score.
+- **The totals.** That's adding up the goodwill, the week's discounts and the score, apart from the score's staying within the ceiling.
 - **That no two boats share a name.** Discounts and thanks tell boats apart by name.
 - **The night's clock.** It keeps running, and a skipped night is the very same as a watched one.
 
@@ -71,7 +72,7 @@ These parts of the rules above are only tested.
 - **That a berth costs what the forecast said.** Random rafts are played out at every hour that their boats could leave, with the newcomer at each place in the raft and alone. The least and the most goodwill that's lost have to be just the quote's, and the advice has to name just the crews whose thanks went missing. The quotes of random weeks, and each line of advice about sleep, are held up to real play too. A stay that's cut short by a dismissal is only checked for its sleep.
 - **That the dollars you're shown are the dollars you lose.** In random weeks, the prices on the screen are added up and compared with each night's fees.
 - **That a stray key can't spoil the week.** Each key that closes a page or a report is pressed again, and mustn't deal with a boat. Under random keys and sizes of terminal, q has to ask just when a week is under way.
-- **That the screens tell the truth.** Random weeks are played, and the heading, the signs, the picture, the verdicts and their reasons, the waiting list, the log and the final accounts are read back against the game. Each rank is checked on both sides of its score. The animation and the verdicts' colors have only examples, and the other colors have no test.
+- **That the screens tell the truth.** Random weeks are played, and the heading, the signs, the picture, the verdicts and their reasons, the waiting list, the log and the final accounts are read back against the game. Each rank is checked on both sides of its score, and the goal and the ceiling also in made-up weeks with fewer boats. The animation and the verdicts' colors have only examples, and the other colors have no test.
 - **That no screen gives away a boat's real hour.** Two weeks that differ only in those hours have to look the same, colors included, until the morning when the first such boat is due to leave.
 - **That a night is the same watched or skipped,** at any point in it, and that no event goes by unseen while you watch.
 - **That the week's number decides the week,** from the command line and on a replay.

@@ -97,6 +97,52 @@ pub type Game {
   // No boat gets two discounts in a night, and each evening starts with none.
   claim every night in 0..7 { are_for_different_boats(@discounts[night]) }
   claim every night in @night + 1..7 { @discounts[night].size == 0 }
+  // The week's visitors never change.
+  claim every method { @schedule == old @schedule }
+  // No play of a week scores above its ceiling, which is where its best score starts. `record` only
+  // does half of a departure, and `advance` answers for the whole.
+  claim every method except [record] { best_score(self) <= best_score(old self) }
+
+spec fn goodwill_from(entry: Entry) -> Int {
+  (if entry.gives_thanks { 1 } else { 0 })
+    - entry.event.complaints.sum(complaint => complaint.hours_lost)
+}
+
+// The score from a boat's thanks, and from her fees for this night and the rest of her stay.
+spec fn due_from(boat: Boat, night: Int) -> Int {
+  boat.kind.fee * (boat.last_night - night + 1) + 5
+}
+
+proof fn night_is_paid(boats: [Boat], night: Night) {
+  claim boats.sum(boat => due_from(boat, night))
+    == boats.sum(boat => boat.kind.fee) + boats.sum(boat => due_from(boat, night + 1))
+}
+
+// The most that a boat which comes on this evening can add to the score.
+pub spec fn worth(boat: Boat, arrives: Night) -> Int {
+  has_water = any berth: Berth {
+    every night in arrives..=boat.last_night { floats_on(night, berth.depth, boat) }
+  }
+
+  if has_water { due_from(boat, arrives) } else { 0 }
+}
+
+// The same for all the boats that come on this evening or later.
+pub spec fn worth_from(schedule: Schedule, night: Int) -> Int {
+  if not 0 <= night < 7 { return 0 }
+  schedule[night].sum(boat => worth(boat, night)) + worth_from(schedule, night + 1)
+}
+
+// The score so far, and the most that can be added by the boats that are tied up, those that are
+// waiting, and those that have yet to come.
+pub spec fn best_score(game: Game) -> Int {
+  unpaid = if game.phase is :evening { game.night } else { game.night + 1 }
+  game.fees
+    + 5 * (30 + game.log.sum(entry => goodwill_from(entry)))
+    + game.rafts.sum(raft => raft.boats.sum(boat => due_from(boat, unpaid)))
+    + game.queue.sum(boat => worth(boat, game.night))
+    + worth_from(game.schedule, game.night + 1)
+}
 
 spec fn are_for_different_boats(discounts: [Discount]) -> Bool {
   every later in 0..discounts.size {
@@ -110,6 +156,8 @@ spec fn bedtime_at(rafts: [Raft; 4], spot: Spot) -> Int {
 
 pub fn Game.new(schedule: Schedule) -> Game {
   proved require is_playable(schedule)
+
+  claim result.schedule == schedule and best_score(result) == 150 + worth_from(schedule, 0)
 
   rafts = [
     Raft.new(Berth.slipway.depth),
@@ -242,7 +290,11 @@ pub fn Game.tie_up(edit self, choice: Size, berth: Berth, place: Size) {
   discounts =
     @newly_shifted(berth, place).map(shifted => Discount { shifted, arrival: arrival.name })
   @rafts[Int(berth)].tie(arrival, place, @night)
+  prove worth(arrival, @night) == due_from(arrival, @night)
+  prove @raft(berth).boats.sum(boat => due_from(boat, @night))
+    == (old self).raft(berth).boats.sum(boat => due_from(boat, @night)) + due_from(arrival, @night)
   @discounts[@night].append(discounts)
+  prove best_score(self) == best_score(old self) + due_from(arrival, @night)
   @leave_queue(choice)
 }
 
@@ -258,9 +310,18 @@ pub fn Game.send_away(edit self, choice: Size) {
 }
 
 fn Game.leave_queue(edit self, choice: Size) {
+  proved require choice < @queue.size
+
+  claim best_score(self) <= best_score(old self) - worth((old @queue)[choice], old @night)
+  claim evening_went_on(old self, self)
+
   @queue.remove(choice)
   if not @queue.is_empty() { return }
 
+  proof night_is_paid(@rafts[0].boats, @night)
+  proof night_is_paid(@rafts[1].boats, @night)
+  proof night_is_paid(@rafts[2].boats, @night)
+  proof night_is_paid(@rafts[3].boats, @night)
   @phase = :night
   @fees += @rafts.sum(raft => raft.boats.sum(boat => boat.kind.fee))
   @fees -= discount_dollars * @discounts[@night].size

@@ -1,7 +1,7 @@
 // How a finished week is judged.
-import ./arrivals { Schedule }
+import ./arrivals { Schedule, is_playable }
 import ./boat { Boat, Night }
-import ./game { Berth, Game, starting_goodwill }
+import ./game { Berth, Game, best_score, starting_goodwill, worth, worth_from }
 import ./tide
 
 pub const points_per_goodwill = 5
@@ -15,10 +15,18 @@ pub table Rank | least: Int | title: Str        | remark: Str {
   legend       | 2800       | "Harbor Legend"   | "Somebody is naming a dinghy after you."
 }
 
-pub fn points(game: Game) -> Int { game.fees + points_per_goodwill * game.goodwill() }
+pub fn points(game: Game) -> Int {
+  claim result <= best_score(game)
+
+  game.fees + points_per_goodwill * game.goodwill()
+}
 
 // All her fees and her thanks, unless no raft has the water for her whole stay.
 fn most_from(boat: Boat, arrives: Night) -> Int {
+  proved require arrives <= boat.last_night
+
+  claim result == worth(boat, arrives)
+
   has_water =
     Berth.all.any(berth => boat.draft <= tide.least_depth(arrives, boat.last_night, berth.depth))
   if has_water {
@@ -31,8 +39,17 @@ fn most_from(boat: Boat, arrives: Night) -> Int {
 // No play of the week scores more. It ignores full rafts, discounts and complaints, so the best
 // play may score less.
 pub fn ceiling(schedule: Schedule) -> Int {
+  proved require is_playable(schedule)
+
+  claim result == 150 + worth_from(schedule, 0)
+
   var total = points_per_goodwill * starting_goodwill
-  for night, boats in schedule { total += boats.sum(boat => most_from(boat, night)) }
+  for night, boats in schedule {
+    invariant total + worth_from(schedule, night) == 150 + worth_from(schedule, 0)
+
+    for boat in boats { total += most_from(boat, night) }
+  }
+
   total
 }
 
@@ -41,10 +58,23 @@ pub fn rank(points: Int, goodwill: Int) -> Rank? {
   if goodwill <= 0 { none } else { Rank.all.last_where(rank => rank.least <= points) }
 }
 
-pub fn next_rank(points: Int) -> Rank? { Rank.all.first_where(rank => rank.least > points) }
+pub fn next_rank(points: Int) -> Rank? {
+  // It's the lowest rank whose score is above these points, if any is.
+  claim if result is some(next) { next.least > points }
+  claim every rank: Rank {
+    if rank.least > points { result is some(next) and next.least <= rank.least }
+  }
+
+  Rank.all.first_where(rank => rank.least > points)
+}
 
 // The rank to aim for next, unless the week can't give it.
 pub fn goal(points: Int, ceiling: Int) -> Rank? {
+  claim if result is some(next) { points < next.least <= ceiling }
+  claim every rank: Rank {
+    if points < rank.least <= ceiling { result is some(next) and next.least <= rank.least }
+  }
+
   next = try next_rank(points)
   if next.least <= ceiling { next } else { none }
 }
