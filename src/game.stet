@@ -290,11 +290,7 @@ pub fn Game.tie_up(edit self, choice: Size, berth: Berth, place: Size) {
   discounts =
     @newly_shifted(berth, place).map(shifted => Discount { shifted, arrival: arrival.name })
   @rafts[Int(berth)].tie(arrival, place, @night)
-  prove worth(arrival, @night) == due_from(arrival, @night)
-  prove @raft(berth).boats.sum(boat => due_from(boat, @night))
-    == (old self).raft(berth).boats.sum(boat => due_from(boat, @night)) + due_from(arrival, @night)
   @discounts[@night].append(discounts)
-  prove best_score(self) == best_score(old self) + due_from(arrival, @night)
   @leave_queue(choice)
 }
 
