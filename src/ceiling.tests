@@ -1,4 +1,4 @@
-// The final accounts of real weeks that can't give every rank, played by key at 80 by 24.
+// Real weeks that can't give every rank, played by key at 80 by 24.
 import ./app { App }
 import ./keyboard { Player, down }
 
@@ -63,4 +63,18 @@ test "a goal that's within the ceiling stays, and a rank that just equals it isn
 
   expect accounts(player.press("{"x".repeat(13)} \r".repeat(7)))
     == expected.filter(line => not line.is_empty())
+}
+
+fn check_tide_heading(screen: Str, time: Str, fees: Str, meter: Str) {
+  parts = screen.lines()[0].split_text("  ").map(part => "{part.trim()}").filter(part => part != "")
+  expect parts == ["{time}", "low tide", "night 6/7", "Fees {fees}", "Goodwill", "{meter}"]
+}
+
+test "Saturday's headings keep their parts apart in week 41570" {
+  var player = Player.new(App.new(41_570))
+  evenings = week_41570.lines().map(evening => keys_in(evening))
+  for keys in evenings[..5] { _ = player.press(keys + " \r") }
+  check_tide_heading(player.press(""), "Saturday evening", "$1,285", "56 ████████████")
+  check_tide_heading(player.press(evenings[5]), "Saturday night", "$1,565", "56 ████████████")
+  check_tide_heading(player.press(" "), "Sunday morning", "$1,565", "56 ████████████")
 }
