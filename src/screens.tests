@@ -59,6 +59,11 @@ fn check_heading(screen: Str, game: Game) {
   cells = List.filled_by(12, at => if game.goodwill() > 5 * at { "█" } else { "░" })
   expect squeezed(screen.lines()[0])
     == "{when}{tide} night {game.night + 1} of 7 Fees ${game.fees.with_commas()} Goodwill {game.goodwill()} {cells.join("")}"
+
+  // Two spaces or more come before each part but the first.
+  for start in ["low tide", "night {game.night + 1}", "Fees", "Goodwill"] {
+    expect screen.lines()[0].count(start) == screen.lines()[0].count("  {start}")
+  }
 }
 
 // The two rows of a boat in the picture, between these marks.
