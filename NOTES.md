@@ -26,7 +26,7 @@
 - A shifted boat gets $10 off that night's fee, once however often she's shifted that evening. Shifting wakes nobody, and costs no thanks.
 - Discounts come off at nightfall, and aren't in the logbook until then. They open the night's log in the order that the boats were first shifted, each with the arrival that she was first shifted for.
 - A raft's depth doesn't change along it. On Saturday night of every week it's 0.3m less, from that evening until Sunday morning's report is closed. A boat that leaves on Saturday morning is gone before then.
-- The heading says "low tide" while the water is low, but not over the final accounts, which have no signs.
+- The heading says "low tide" while the water is low, but not over the final accounts, which have no signs. The night's number then reads "night 6/7", so that the heading's parts are two spaces or more apart and the whole meter shows at 80 columns.
 - The advice for "too shallow" gives her draft and tonight's depth, and on Saturday says that it's low tide. If there's enough water tonight, it gives the depth at Saturday's low tide instead.
 - Only a crew that has gone to bed complains of a crossing.
 - Early means before 8am, for every crew.

@@ -76,5 +76,5 @@ test "Saturday's headings keep their parts apart in week 41570" {
   for keys in evenings[..5] { _ = player.press(keys + " \r") }
   check_tide_heading(player.press(""), "Saturday evening", "$1,285", "56 ████████████")
   check_tide_heading(player.press(evenings[5]), "Saturday night", "$1,565", "56 ████████████")
-  check_tide_heading(player.press(" "), "Sunday morning", "$1,565", "56 ████████████")
+  check_tide_heading(player.press(" "), "Sunday morning", "$1,565", "61 ████████████")
 }

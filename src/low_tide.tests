@@ -106,9 +106,9 @@ test "the heading has room for the tide beside the longest fees and goodwill" {
 
   var player = Player.new(App { seed: 1, game: Game.new(evenings) })
   expect player.press("{"x".repeat(13)} \r".repeat(saturday)).lines()[0]
-    == " Saturday evening low tide  night 6 of 7  Fees $0     Goodwill  30 ██████░░░░░░"
+    == " Saturday evening  low tide  night 6/7  Fees $0      Goodwill  30 ██████░░░░░░"
   expect player.press("1     2     3     4      ").lines()[0]
-    == " Sunday morning   low tide  night 6 of 7  Fees $1,400 Goodwill -186 ░░░░░░░░░░░░"
+    == " Sunday morning    low tide  night 6/7  Fees $1,400  Goodwill -186 ░░░░░░░░░░░░"
 
   accounts = player.press("\r")
   expect accounts.contains("You're dismissed.") and not accounts.contains("low tide")

@@ -55,10 +55,11 @@ fn check_heading(screen: Str, game: Game) {
     :morning | :over => "{days[game.night + 1]} morning"
   }
 
-  tide = if days[game.night] == "Saturday" and game.phase is not :over { " low tide" } else { "" }
+  is_low_tide = days[game.night] == "Saturday" and game.phase is not :over
+  night = if is_low_tide { "low tide night 6/7" } else { "night {game.night + 1} of 7" }
   cells = List.filled_by(12, at => if game.goodwill() > 5 * at { "█" } else { "░" })
   expect squeezed(screen.lines()[0])
-    == "{when}{tide} night {game.night + 1} of 7 Fees ${game.fees.with_commas()} Goodwill {game.goodwill()} {cells.join("")}"
+    == "{when} {night} Fees ${game.fees.with_commas()} Goodwill {game.goodwill()} {cells.join("")}"
 
   // Two spaces or more come before each part but the first.
   for start in ["low tide", "night {game.night + 1}", "Fees", "Goodwill"] {

@@ -89,14 +89,17 @@ fn heading(game: Game) {
   filled = goodwill.ceil_div(goodwill_per_cell).clamp(0, meter_cells)
   mood = if goodwill <= low_goodwill { styles.bad } else { styles.good }
 
-  // The gaps close up to make room for the tide. The final accounts have no signs to explain.
+  // The final accounts have no signs for the tide to explain.
   is_low_tide = game.night == tide.low_night and game.phase is not :over
-  (time_width, night_width, fees_width) = if is_low_tide { (18, 14, 12) } else { (22, 16, 15) }
+
+  // The tide needs room, but has to leave two spaces between the parts.
+  night = if is_low_tide { "night {game.night + 1}/7" } else { "night {game.night + 1} of 7" }
+  (time_width, night_width, fees_width) = if is_low_tide { (19, 11, 13) } else { (22, 16, 15) }
   ui.styled_text(
     [
       Run { text: " {time_of_week(game)}".pad_end(time_width), style: styles.strong },
       Run { text: if is_low_tide { "low tide  " } else { "" }, style: styles.risky },
-      Run { text: "night {game.night + 1} of 7".pad_end(night_width), style: styles.muted },
+      Run { text: night.pad_end(night_width), style: styles.muted },
       Run { text: "Fees {words.dollars(game.fees)}".pad_end(fees_width) },
       Run { text: "Goodwill {"{goodwill}".pad_start(3)} " },
       Run { text: "█".repeat(filled), style: mood },
