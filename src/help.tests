@@ -1,6 +1,9 @@
 // What the help says, against what the game does.
 import ./app { App }
+import ./boat { Boat, Crew, Delay, WindowStart }
+import ./event { Action }
 import ./keyboard { Player }
+import ./samples { tie_outside, week_of }
 
 // The words on the screen, with one space between them.
 fn words_on(screen: Str) -> Text { screen.replace("│", "").words().list().join(" ") }
@@ -28,4 +31,64 @@ test "the help says how the hours of a crossing and a departure are counted" {
   expect morning.contains("6am Clementine leaves")
   expect help().contains("the hours since its own bedtime")
   expect help().contains("the hours until 8, even one that leaves before 8")
+}
+
+// Each way of counting the hours, in the words that the help has to have for it.
+table Rule  | words: Str {
+  crossing  | "Every crossing wakes each sleeper, and costs it the hours since its own bedtime."
+  departure | "Every departure before 8am wakes each crew still farther out, and costs it the hours until 8, even one that leaves before 8 or was woken before."
+  same_hour | "Boats that leave in the same hour don't wake each other."
+}
+
+// What a reader would expect two boats of one raft to cost each other on Monday night.
+fn hours_by_the_help(action: Action, inner: Boat, outer: Boat) -> (Rule, Int) {
+  if action is :crossing {
+    return (:crossing, max(outer.crew.bedtime - inner.crew.bedtime, 0))
+  }
+
+  (leaves, outer_leaves) = (inner.earliest + inner.delay, outer.earliest + outer.delay)
+  if inner.last_night > 0 or leaves >= 8 { return (:departure, 0) }
+  if outer.last_night == 0 and outer_leaves == leaves { return (:same_hour, 0) }
+  is_still_there = outer.last_night > 0 or outer_leaves > leaves
+  (:departure, if is_still_there { 8 - leaves } else { 0 })
+}
+
+data Visitor { crew: Crew, stays_on: Bool, earliest: WindowStart, delay: Delay }
+
+test "a night charges just what the help says" (visitors: [Visitor; 5]) {
+  boats = List.filled_by(visitors.size, at => {
+    Visitor { crew, stays_on, earliest, delay } = visitors[at]
+    last_night = if stays_on { 1 } else { 0 }
+    samples.boat("{at}", crew: crew, last_night: last_night, earliest: earliest, delay: delay)
+  })
+
+  var game = week_of(boats), hours_in_all = 0
+  for _ in boats { tie_outside(edit game, 0, :slipway) }
+  game.finish_night()
+
+  text = help()
+  for place, outer in boats {
+    for inner in boats[..place] {
+      for (action, mover, sleeper) in [
+        (Action.crossing, outer, inner),
+        (Action.departure, inner, outer),
+      ] {
+        (rule, hours) = hours_by_the_help(action, inner, outer)
+        charged = game.log.sum(entry => {
+          event = entry.event
+          if event.action != action or event.mover() != mover { return 0 }
+          event.complaints
+            .filter(each => event.boats[each.place] == sleeper)
+            .sum(each => each.hours_lost)
+        })
+
+        expect charged == hours
+        expect text.contains(rule.words)
+        hours_in_all += hours
+      }
+    }
+  }
+
+  expect game.goodwill() == 30 - hours_in_all + game.log.count(entry => entry.gives_thanks)
+  expect text.contains("Each such hour costs 1 goodwill")
 }
