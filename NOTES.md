@@ -18,6 +18,7 @@
 12. A raft's sign gives the depth that it has that night.
 13. The tide wakes nobody, and changes no week's boats, fees, bedtimes or hours of leaving.
 14. No play of a week scores above its ceiling, and the final accounts never set me a goal above it.
+15. What the help says a crossing or a departure costs is what a night charges.
 
 ## Other rules
 - Up to three boats wait at once, and the player takes them in any order.
@@ -31,7 +32,6 @@
 - Only a crew that has gone to bed complains of a crossing.
 - Early means before 8am, for every crew.
 - A boat that's sent away doesn't complain. It pays no fee, and gives no thanks.
-- Every early departure costs each crew that it wakes the hours until 8, even a crew that leaves sooner or was woken before.
 - Boats of equal weight may lie in either order, and a boat may draw exactly the depth that there is.
 - A quote compares a berth with a raft that the boat would have to itself, even if no raft is empty.
 - A quote is for the whole stay, and a week that's cut short may charge less.

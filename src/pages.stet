@@ -8,13 +8,11 @@ import ./styles
 import ./words
 
 const welcome = """
-  The marina is full, and it's the holiday week. Tie each visitor up in a raft, or send it away. Every boat pays by the night. On Saturday night, a low tide takes 0.3m of water from every raft.
+  The marina is full for the holiday week. Tie each visitor up in a raft, or send her away. Boats pay by the night. None can lie outside a lighter one, or in water too shallow on any night of her stay. On Saturday night, a low tide takes 0.3m of water from every raft. A boat can slip inside any that are no heavier: i moves her in, and o out. Each boat that she shifts gets $10 off that night's fee, once a night. A raft closes up as boats leave.
 
-  A boat can't lie outside a lighter one, or in water too shallow for it on any night of her stay. She can slip inside any boats that are no heavier: i moves her in, and o out. Each boat that she shifts gets $10 off that night's fee, once a night. Under each raft is what she'd cost there, in goodwill and in dollars.
+  Crews come home at bedtime, over every deck between theirs and the dock. Every crossing wakes each sleeper, and costs it the hours since its own bedtime. Every departure before 8am wakes each crew still farther out, and costs it the hours until 8, even one that leaves before 8 or was woken before. Boats that leave in the same hour don't wake each other.
 
-  Crews come home at bedtime, over every deck between theirs and the dock, and wake whoever is already asleep. A boat that leaves before 8am wakes everyone farther out. Then the raft closes up.
-
-  Each hour of lost sleep costs 1 goodwill, and a crew that's never woken gives you 1 as it leaves. If a morning finds you with none, you're dismissed. Your score is the fees, and 5 for each goodwill that's left.
+  Each such hour costs 1 goodwill, and a crew that's never woken gives you 1 as it leaves. If a morning finds you with none, you're dismissed. Your score is the fees, and 5 for each goodwill that's left. Under each raft is what a boat would cost there, in goodwill and in dollars.
   """
 
 const legend = """
@@ -47,8 +45,9 @@ pub table keys(page: Page) -> Str {
   :quitting => "y quit  n keep playing"
 }
 
+// It has to fit on one page at 80 by 24, which leaves no row for a gap above the legend.
 fn help() {
-  ui.panel("Rafted for the Night", height: :fill, gap: 1, padding: (2, 0), () => {
+  ui.panel("Rafted for the Night", height: :fill, padding: (2, 0), () => {
     ui.text(welcome)
     ui.text(legend, style: styles.risky)
   })

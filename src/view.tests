@@ -341,7 +341,8 @@ test "the help fits on the screen, and no move is made behind it" {
   screen = player.press("?x")
   expect screen.contains("The marina is full") and screen.contains("Leaves Saturday")
   expect screen.contains("slip inside") and screen.contains("$10 off")
-  expect screen.contains("On Saturday night") and screen.contains("low tide takes 0.3m of water")
+  text = screen.replace("│", "").words().list().join(" ")
+  expect text.contains("On Saturday night, a low tide takes 0.3m of water")
   expect not screen.contains("…")
   expect player.press("\r").contains("Waiting") and player.app.game.queue.size == 4
 }
