@@ -92,3 +92,15 @@ test "a night charges just what the help says" (visitors: [Visitor; 5]) {
   expect game.goodwill() == 30 - hours_in_all + game.log.count(entry => entry.gives_thanks)
   expect text.contains("Each such hour costs 1 goodwill")
 }
+
+test "the help says which to believe when the advice adds up to more than the quote" {
+  var player = Player.new(App.new(172))
+  screen = words_on(player.press("4  "))
+  expect screen.contains("► Doris") and screen.contains("▲ costs 0-4")
+  expect screen.contains("(costs 0-2)") and screen.contains("(costs 0-3)")
+  expect screen.contains("Thanks at stake: Doris, Aurora.")
+
+  text = words_on(player.press("?"))
+  expect text.contains("The quote under a raft is the whole cost there")
+  expect text.contains("The advice may add up to more, since not all of it can happen together.")
+}
