@@ -2,7 +2,9 @@
 import ./app { App }
 import ./boat { Boat, Crew, Delay, WindowStart }
 import ./event { Action }
+import ./forecast
 import ./keyboard { Player }
+import ./players { sleep_range }
 import ./samples { tie_outside, week_of }
 
 // The words on the screen, with one space between them.
@@ -55,13 +57,16 @@ fn hours_by_the_help(action: Action, inner: Boat, outer: Boat) -> (Rule, Int) {
 
 data Visitor { crew: Crew, stays_on: Bool, earliest: WindowStart, delay: Delay }
 
-test "a night charges just what the help says" (visitors: [Visitor; 5]) {
-  boats = List.filled_by(visitors.size, at => {
+fn boats_of(visitors: [Visitor]) -> List<Boat> {
+  List.filled_by(visitors.size, at => {
     Visitor { crew, stays_on, earliest, delay } = visitors[at]
     last_night = if stays_on { 1 } else { 0 }
     samples.boat("{at}", crew: crew, last_night: last_night, earliest: earliest, delay: delay)
   })
+}
 
+test "a night charges just what the help says" (visitors: [Visitor; 5]) {
+  boats = boats_of(visitors)
   var game = week_of(boats), hours_in_all = 0
   for _ in boats { tie_outside(edit game, 0, :slipway) }
   game.finish_night()
@@ -103,4 +108,15 @@ test "the help says which to believe when the advice adds up to more than the qu
   text = words_on(player.press("?"))
   expect text.contains("The quote under a raft is the whole cost there")
   expect text.contains("The advice may add up to more, since not all of it can happen together.")
+}
+
+test "the advice adds up to the quote, or to more for the help's reason" (visitors: [Visitor; 5]) {
+  (boats, text) = (boats_of(visitors), help())
+  for place, newcomer in boats {
+    quote = forecast.quote(boats, place, 0, [])
+    (_, most_sleep) = sleep_range(boats[..place] + boats[place + 1..], newcomer, place, 0)
+    advised = most_sleep + quote.risks_thanks.count(is_at_stake => is_at_stake)
+    expect advised >= quote.most
+    if advised > quote.most { expect text.contains("The advice may add up to more") }
+  }
 }
