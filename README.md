@@ -38,7 +38,7 @@ It needs a UTF-8 terminal of at least 80 by 24, and it saves nothing.
 - A boat leaves at some hour in the window that it gave. If that's before 8am, every crew that's still farther out loses the hours until 8, even one that leaves before 8 or was woken before. Boats that leave in the same hour don't wake each other. Then the raft closes up.
 - Each hour lost costs 1 goodwill. A crew that was never woken gives you 1 as it leaves. You start with 30, and you're dismissed if a morning finds you with none.
 - Under each raft is the least and the most goodwill that the selected boat would cost at the place that's offered there, compared with a raft to itself, if no more boats came. That's the sleep lost between it and the boats on either side over its whole stay, and 1 for each crew, its own included, that would have given thanks and now wouldn't. A crew that's been woken already, or would be woken anyway, has no thanks to lose. Any dollars after that are what it would add to tonight's discounts.
-- The advice for the selected raft gives the sleep boat by boat, says who wakes whom, and names each crew whose thanks are at stake.
+- The advice for the selected raft gives the sleep boat by boat, says who wakes whom, and names each crew whose thanks are at stake. It may add up to more than the quote, which is the whole cost, since not all of it can happen together.
 - Your score is the fees after discounts, and 5 for each goodwill that's left. 2,500 makes you Harbormaster.
 - Some weeks can't give every rank, and the final accounts say so. A week's ceiling is 150 for the starting goodwill, and all the fees and 5 for the thanks of each boat that some raft has the water for throughout her stay. It ignores full rafts, discounts and complaints, so a rank within it may still be out of reach.
 
@@ -71,7 +71,7 @@ These parts of the rules above are only tested.
 - **Whole weeks.** Random weeks are compared with a separate hour-by-hour model, for their complaints, fees, discounts and goodwill. It also checks that each boat has enough water every night.
 - **That a berth costs what the forecast said.** Random rafts are played out at every hour that their boats could leave, with the newcomer at each place in the raft and alone. The least and the most goodwill that's lost have to be just the quote's, and the advice has to name just the crews whose thanks went missing. The quotes of random weeks, and each line of advice about sleep, are held up to real play too. A stay that's cut short by a dismissal is only checked for its sleep.
 - **That the dollars you're shown are the dollars you lose.** In random weeks, the prices on the screen are added up and compared with each night's fees.
-- **That the help gives the real charges.** In random rafts, what each pair of boats is charged is compared with the help's sentences about crossings and departures, as the test reads them.
+- **That the help gives the real charges.** In random rafts, what each pair of boats is charged is compared with the help's sentences about crossings and departures, as the test reads them. The advice is added up too, and its worst is never less than the quote's.
 - **That a stray key can't spoil the week.** Each key that closes a page or a report is pressed again, and mustn't deal with a boat. Under random keys and sizes of terminal, q has to ask just when a week is under way.
 - **That the screens tell the truth.** Random weeks are played, and the heading, the signs, the picture, the verdicts and their reasons, the waiting list, the log and the final accounts are read back against the game. Each rank is checked on both sides of its score, and the goal and the ceiling also in made-up weeks with fewer boats. The animation and the verdicts' colors have only examples, and the other colors have no test.
 - **That no screen gives away a boat's real hour.** Two weeks that differ only in those hours have to look the same, colors included, until the morning when the first such boat is due to leave.

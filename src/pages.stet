@@ -12,7 +12,7 @@ const welcome = """
 
   Crews come home at bedtime, over every deck between theirs and the dock. Every crossing wakes each sleeper, and costs it the hours since its own bedtime. Every departure before 8am wakes each crew still farther out, and costs it the hours until 8, even one that leaves before 8 or was woken before. Boats that leave in the same hour don't wake each other.
 
-  Each such hour costs 1 goodwill, and a crew that's never woken gives you 1 as it leaves. If a morning finds you with none, you're dismissed. Your score is the fees, and 5 for each goodwill that's left. Under each raft is what a boat would cost there, in goodwill and in dollars.
+  Each such hour costs 1 goodwill, and a crew that's never woken gives you 1 as it leaves. If a morning finds you with none, you're dismissed. Your score is the fees, and 5 for each goodwill left. The quote under a raft is the whole cost there, in goodwill and dollars, if no more boats come. The advice may add up to more, since not all of it can happen together.
   """
 
 const legend = """
