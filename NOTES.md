@@ -1,8 +1,5 @@
 # Notes
 
-## Open questions
-- What should happen to a boat that comes on Thursday or Friday, stays for Saturday night, and draws more than her raft's lower depth? The tide's ticket only refuses Saturday's arrivals, which would leave her aground, against rule 2, and rule 3 doesn't let her be moved. So that raft refuses her as too shallow on the evening that she comes, though its sign shows enough water for that night.
-
 ## Rules that must always hold
 1. A boat never lies outside a lighter one.
 2. A boat never lies in water too shallow for it, on any night of its stay.
@@ -27,6 +24,7 @@
 - A shifted boat gets $10 off that night's fee, once however often she's shifted that evening. Shifting wakes nobody, and costs no thanks.
 - Discounts come off at nightfall, and aren't in the logbook until then. They open the night's log in the order that the boats were first shifted, each with the arrival that she was first shifted for.
 - A raft's depth doesn't change along it. On Saturday night of every week it's 0.3m less, from that evening until Sunday morning's report is closed. A boat that leaves on Saturday morning is gone before then.
+- A raft refuses a boat as too shallow on the evening that she comes if Saturday's tide would leave her aground there, even though its sign shows enough water for that night.
 - The heading says "low tide" while the water is low, but not over the final accounts, which have no signs. The night's number then reads "night 6/7", so that the heading's parts are two spaces or more apart and the whole meter shows at 80 columns.
 - The advice for "too shallow" gives her draft and tonight's depth, and on Saturday says that it's low tide. If there's enough water tonight, it gives the depth at Saturday's low tide instead.
 - Only a crew that has gone to bed complains of a crossing.

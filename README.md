@@ -29,6 +29,7 @@ It needs a UTF-8 terminal of at least 80 by 24, and it saves nothing.
 | Space, at night | Skips to the morning |
 | Enter | Closes a page, or carries on from the morning. It never places a boat |
 | l, ?, q | Logbook, help, quit. If a week is under way, q asks first |
+| Ctrl-C | Ends the game at once, without asking |
 
 ## How to play
 - A boat can't lie outside a lighter one, or in water too shallow for it. A raft holds five.

@@ -31,3 +31,6 @@ The three above still stand. These look deliberate too.
 1. **Some weeks can't reach the top ranks.** In week 41570, every fee and every crew's thanks come to a score of 2,430, short of Harbormaster's 2,500. In week 331 they come to 2,660, short of Harbor Legend's 2,800. Of the 100,000 weeks that are dealt at random, at least 493 can't make a Legend, and at least 2 can't make a Harbormaster. Those counts ignore full rafts, discounts and complaints, so the real ones are probably higher. Nothing tells a player who replays such a week for the next rank.
 2. **A crew is charged for sleep after it has left.** In week 136, press Enter, 4, Space twice and x three times. Tern Again leaves at 4am, and Clementine's complaint costs 4, though she leaves at 6am herself. README.md and NOTES.md give this rule and the quotes count it, but she lost only two hours.
 3. **The advice can add up to more than the quote.** In week 172, press Enter, 4 and Space twice. Doris's two lines say 0-2 and 0-3, and two crews' thanks are at stake, but the quote says 0-4. The quote is right, since she can't leave both late and early. NOTES.md says so, but the screen doesn't, so a player who adds up the lines may pass over a berth.
+
+## 2027-01-09, the owner's answers
+All six points above are settled, and their rules are in README.md and NOTES.md. The tide's early refusal, Ctrl-C, the charges and the quotes stay as they are. The final accounts name a rank that the week can't give, and the help explains the charges and the advice.

@@ -27,6 +27,15 @@ test "Ctrl-C isn't a success" {
   expect main() == 130
 }
 
+test "Ctrl-C ends a week that's under way at once, without asking" {
+  run_as_written()
+  Stdin.after(1s, "\r")
+  Stdin.after(2s, "x")
+  Stdin.after(3s, "\x03")
+  expect main() == 130 and Terminal.mode is :normal
+  expect Stdout.out.contains("Waiting") and not Stdout.out.contains("Give up")
+}
+
 test "the terminal is put back after SIGTERM" {
   run_as_written()  // If the signal were lost, the program would rightly keep running.
   Signals.after(1s, :term)
