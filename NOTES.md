@@ -38,7 +38,7 @@
 - A crew complains of every crossing or departure that wakes it, even if another already has that night.
 - Night falls as soon as the evening's last boat is dealt with. Every boat that's tied up then pays for that night.
 - A boat stays for one to three nights, and all have gone by the second Monday. Once it's tied up, it only moves to close up or to let an arrival in.
-- Goodwill has no ceiling, and may dip below zero in the night. It's judged only in the morning, including the last one.
+- Goodwill has no upper limit, and may dip below zero in the night. It's judged only in the morning, including the last one.
 - A week's visitors, and the hours when they really leave, are fixed by its number before any is placed. Heavy boats and anglers tend to leave early.
 - Dockhand starts at 1,400, Berthing Master at 2,000, Harbormaster at 2,500 and Harbor Legend at 2,800.
 - The verdict names the next rank as a goal unless its score is above the week's ceiling, and ends with the lowest rank whose score is. A score that equals the ceiling isn't above it. A dismissal has neither line.

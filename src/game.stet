@@ -113,6 +113,7 @@ spec fn due_from(boat: Boat, night: Int) -> Int {
   boat.kind.fee * (boat.last_night - night + 1) + 5
 }
 
+// Nightfall moves a night's fees from what's due into the score.
 proof fn night_is_paid(boats: [Boat], night: Night) {
   claim boats.sum(boat => due_from(boat, night))
     == boats.sum(boat => boat.kind.fee) + boats.sum(boat => due_from(boat, night + 1))
