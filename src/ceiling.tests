@@ -1,12 +1,7 @@
 // Real weeks that can't give every rank, played by key at 80 by 24.
 import ./app { App }
 import ./keyboard { Player, down }
-
-// The lines of the final accounts that have any words, each with one space between them.
-fn accounts(screen: Str) -> List<Text> {
-  lines = screen.lines()[2..22].map(line => line.replace("│", "").words().list().join(" "))
-  lines.filter(line => not line.is_empty())
-}
+import ./reading { accounts_on, heading_on }
 
 // An evening to a line, where v is Down and _ is Space.
 const week_41570 = """
@@ -26,7 +21,7 @@ fn keys_in(evening: Str) -> Text {
 test "a week that can't make a Harbormaster says so, and doesn't set that goal" {
   var player = Player.new(App.new(41_570))
   for evening in week_41570.lines() { _ = player.press(keys_in(evening) + " \r") }
-  expect accounts(player.press("")) == [
+  expect accounts_on(player.press("")) == [
     "The committee names you Berthing Master.",
     "Most of them say that they'll be back.",
     "This week can't score over 2,430, so it makes no Harbormaster.",
@@ -61,12 +56,13 @@ test "a goal that's within the ceiling stays, and a rank that just equals it isn
     "You sent 61 boats away.",
   ]
 
-  expect accounts(player.press("{"x".repeat(13)} \r".repeat(7)))
+  expect accounts_on(player.press("{"x".repeat(13)} \r".repeat(7)))
     == expected.filter(line => not line.is_empty())
 }
 
 fn check_tide_heading(screen: Str, time: Str, fees: Str, meter: Str) {
-  parts = screen.lines()[0].split_text("  ").map(part => "{part.trim()}").filter(part => part != "")
+  parts =
+    heading_on(screen).split_text("  ").map(part => "{part.trim()}").filter(part => part != "")
   expect parts == ["{time}", "low tide", "night 6/7", "Fees {fees}", "Goodwill", "{meter}"]
 }
 

@@ -2,6 +2,7 @@
 import ./arrivals { Seed }
 import ./boat as boats { Crew, Delay, Night, WindowStart }
 import ./keyboard { Player, down, playing }
+import ./reading { advice_on, caption_row_on, keys_on }
 import ./samples
 
 type FirstNights = Night where it <= 1
@@ -31,10 +32,6 @@ fn advised(lines: [Text], waker: Str, sleeper: Str) -> (Int, Int) {
   }
 
   (0, 0)
-}
-
-fn advice_on(screen: Str) -> List<Text> {
-  screen.lines()[18..23].map(line => "{line.trim()}").filter(line => not line.is_empty())
 }
 
 // The line about thanks is held up to real play in quotes.tests.
@@ -134,7 +131,7 @@ test "all of the advice shows, with four boats inside and the longest names" {
   )
 
   screen = player.press("    ")
-  expect screen.contains("and 1 more on the way in") and screen.lines()[23].contains("q quit")
+  expect screen.contains("and 1 more on the way in") and keys_on(screen).contains("q quit")
   expect advice_on(screen)
     == inside.map(
       name => "Tern Again's crossing wakes {name} (12), who may wake them leaving (0-4)."
@@ -149,7 +146,7 @@ test "the dearest berth's quote and price show in full, with four boats outside"
   )
 
   screen = player.press("    ")
-  expect screen.lines()[12].starts_with("▲ costs 61-69, $40 ▲")
+  expect caption_row_on(screen).starts_with("▲ costs 61-69, $40 ▲")
   expect advice_on(screen)
     == outside.map(name => "{name}'s crossing wakes Tern Again (12), who wakes them leaving (2-4).")
       + ["Thanks at stake: Tern Again, Clementine, Elbow Room, Marguerite, Sea Biscuit."]

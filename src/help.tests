@@ -5,20 +5,18 @@ import ./event { Action }
 import ./forecast
 import ./keyboard { Player }
 import ./players { sleep_range }
+import ./reading { squeezed }
 import ./samples { tie_outside, week_of }
 
-// The words on the screen, with one space between them.
-fn words_on(screen: Str) -> Text { screen.replace("│", "").words().list().join(" ") }
-
-fn help() -> Text { words_on(Player.new(App.new(1)).press("?")) }
+fn help() -> Text { squeezed(Player.new(App.new(1)).press("?")) }
 
 test "the help says that a crew that was woken before is charged again" {
   var player = Player.new(App.new(11))
   _ = player.press("4      ")
-  morning = words_on(player.press(""))
+  morning = squeezed(player.press(""))
   expect morning.starts_with("Tuesday morning") and morning.contains("Goodwill 23 ")
 
-  logbook = words_on(player.press("l"))
+  logbook = squeezed(player.press("l"))
   expect logbook.contains("-1 Idler: \"Eider left at 7am")
   expect logbook.contains("-1 Idler: \"Dunlin left at 7am")
   expect help().contains("or was woken before")
@@ -26,7 +24,7 @@ test "the help says that a crew that was woken before is charged again" {
 
 test "the help says how the hours of a crossing and a departure are counted" {
   var player = Player.new(App.new(136))
-  morning = words_on(player.press("4  xxx "))
+  morning = squeezed(player.press("4  xxx "))
   expect morning.starts_with("Tuesday morning") and morning.contains("Goodwill 25 ")
   expect morning.contains("-1 Tern Again: \"Clementine crossed our deck at 10pm")
   expect morning.contains("-4 Clementine: \"Tern Again left at 4am")
@@ -100,12 +98,12 @@ test "a night charges just what the help says" (visitors: [Visitor; 5]) {
 
 test "the help says which to believe when the advice adds up to more than the quote" {
   var player = Player.new(App.new(172))
-  screen = words_on(player.press("4  "))
+  screen = squeezed(player.press("4  "))
   expect screen.contains("► Doris") and screen.contains("▲ costs 0-4")
   expect screen.contains("(costs 0-2)") and screen.contains("(costs 0-3)")
   expect screen.contains("Thanks at stake: Doris, Aurora.")
 
-  text = words_on(player.press("?"))
+  text = squeezed(player.press("?"))
   expect text.contains("The quote under a raft is the whole cost there")
   expect text.contains("The advice may add up to more, since not all of it can happen together.")
 }

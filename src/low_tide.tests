@@ -4,6 +4,7 @@ import ./arrivals { Seed, schedule }
 import ./boat { Crew, Night }
 import ./game { Game }
 import ./keyboard { Player, playing }
+import ./reading { advice_on, captions_on, check_accounts, check_morning, heading_on, signs_on }
 import ./samples
 
 const thursday = 3
@@ -29,8 +30,8 @@ fn on_evening(week: Seed, night: Night) -> Player {
 }
 
 fn check_tide(screen: Str, is_low: Bool) {
-  expect screen.lines()[1] == if is_low { low_signs } else { usual_signs }
-  expect screen.lines()[0].contains("low tide") == is_low
+  expect signs_on(screen) == if is_low { low_signs } else { usual_signs }
+  expect heading_on(screen).contains("low tide") == is_low
 }
 
 test "the water is low from Saturday evening through Sunday morning, and at no other time" {
@@ -39,17 +40,6 @@ test "the water is low from Saturday evening through Sunday morning, and at no o
   check_tide(player.press(""), night == saturday)
   check_tide(player.press("x".repeat(player.app.game.queue.size)), night == saturday)
   check_tide(player.press(" "), night == saturday)
-}
-
-// The words under each raft, without the marks around the selected one.
-fn verdicts(screen: Str) -> List<Text> {
-  screen.lines()[12].char_list().chunks(20).map(cell => {
-    "{cell.map(char => "{char}").join("").replace("▲", "").trim()}"
-  })
-}
-
-fn advice_on(screen: Str) -> List<Text> {
-  screen.lines()[18..23].map(line => "{line.trim()}").filter(line => not line.is_empty())
 }
 
 // Sends boats away until this one is the first that's waiting, and returns that screen.
@@ -67,11 +57,13 @@ fn Player.check_refused(edit self) {
 
 test "on Saturday, a raft refuses a boat that draws more than its lower depth" {
   var player = on_evening(3, saturday)
-  expect verdicts(player.call("Doris")) == ["too shallow", "too shallow", "all quiet", "all quiet"]
+  expect captions_on(player.call("Doris"))
+    == ["too shallow", "too shallow", "all quiet", "all quiet"]
   expect advice_on(player.press("2"))
     == ["Doris draws 1.8m, and there's only 1.7m here at tonight's low tide."]
   player.check_refused()
-  expect verdicts(player.call("Pickle")) == ["too shallow", "all quiet", "all quiet", "all quiet"]
+  expect captions_on(player.call("Pickle"))
+    == ["too shallow", "all quiet", "all quiet", "all quiet"]
 }
 
 test "a boat that comes earlier is refused where Saturday's tide would leave her aground" {
@@ -80,7 +72,7 @@ test "a boat that comes earlier is refused where Saturday's tide would leave her
   var player = on_evening(week, night)
   screen = player.call(name)
   check_tide(screen, false)
-  expect verdicts(screen) == ["too shallow", "too shallow", "all quiet", "all quiet"]
+  expect captions_on(screen) == ["too shallow", "too shallow", "all quiet", "all quiet"]
   expect advice_on(screen) == ["{name} draws {draft}, and there's only 1.4m here."]
   expect advice_on(player.press("2"))
     == ["{name} draws {draft}, and there'll be only 1.7m here at Saturday's low tide."]
@@ -105,9 +97,9 @@ test "the heading has room for the tide beside the longest fees and goodwill" {
   })
 
   var player = Player.new(App { seed: 1, game: Game.new(evenings) })
-  expect player.press("{"x".repeat(13)} \r".repeat(saturday)).lines()[0]
+  expect heading_on(player.press("{"x".repeat(13)} \r".repeat(saturday)))
     == " Saturday evening  low tide  night 6/7  Fees $0      Goodwill  30 ██████░░░░░░"
-  expect player.press("1     2     3     4      ").lines()[0]
+  expect heading_on(player.press("1     2     3     4      "))
     == " Sunday morning    low tide  night 6/7  Fees $1,400  Goodwill -186 ░░░░░░░░░░░░"
 
   accounts = player.press("\r")
@@ -122,14 +114,6 @@ fn Player.tie(edit self, name: Str, raft: Int, verdict: Str = "all quiet") {
   _ = @press(" ")
 }
 
-fn squeezed(text: Str) -> Text { text.words().list().join(" ") }
-
-fn check_morning(screen: Str, day: Str, fees: Int, goodwill: Int) {
-  heading = squeezed(screen.lines()[0])
-  expect heading.starts_with("{day} morning")
-  expect heading.contains("Fees ${fees} Goodwill {goodwill} ")
-}
-
 // Sends every other boat away, and expects these final accounts.
 fn Player.check_week(edit self, fees: Int, goodwill: Int, score: Int) {
   while @app.game.phase is not :over {
@@ -137,9 +121,7 @@ fn Player.check_week(edit self, fees: Int, goodwill: Int, score: Int) {
     _ = @press("\r")
   }
 
-  accounts = squeezed(@press(""))
-  expect accounts.contains("│ Fees {fees} │") and accounts.contains("│ Goodwill, {goodwill} × 5 ")
-  expect accounts.contains("│ Score {score} │")
+  check_accounts(@press(""), fees, goodwill, score)
 }
 
 test "a boat may draw exactly the lower depth, and the tide doesn't wake her" {
@@ -154,7 +136,7 @@ test "a boat may draw exactly the lower depth, and the tide doesn't wake her" {
 test "at low tide the deepest boats fit nowhere" {
   var player = on_evening(21, saturday)
   screen = player.call("Mabel")
-  expect verdicts(screen) == ["too shallow", "too shallow", "too shallow", "too shallow"]
+  expect captions_on(screen) == ["too shallow", "too shallow", "too shallow", "too shallow"]
   expect advice_on(screen).last() == "No raft can take Mabel tonight. Press x to send the boat on."
   player.tie("Doris", 4)
   player.check_week(140, 31, 295)

@@ -10,6 +10,10 @@ import ./game { Berth, Entry, Game }
 import ./keyboard { Player, down }
 import ./logbook
 import ./players { keys_for, make_move, random_move }
+import ./reading {
+  accounts_on, advice_on, caption_at, has_gap_above_advice, heading_on, hulls_at, morning_log_on,
+  night_log_on, page_on, sign_at, squeezed, tally_on, waiting_list_on,
+}
 
 const days: List<Text> = [
   "Monday", "Tuesday", "Wednesday", "Thursday", "Friday", "Saturday", "Sunday", "Monday",
@@ -31,24 +35,6 @@ fn costs(least: Int, most: Int) -> Text {
   if least < most { "costs {least}-{most}" } else { "costs {most}" }
 }
 
-// The words in a text, with one space between them.
-fn squeezed(text: Str) -> Text { text.words().list().join(" ") }
-
-// The words on these rows of the screen, leaving out rows that have none.
-fn rows(screen: Str, first: Size, end: Size) -> List<Text> {
-  screen.lines()[first..end].map(line => squeezed(line)).filter(line => not line.is_empty())
-}
-
-// The words in one berth's quarter of a row, without the ripples in its water.
-fn cell(screen: Str, berth: Berth, row: Size) -> Text {
-  var text = ""
-  for column, char in screen.lines()[row].char_list() {
-    if column / 20 == Int(berth) and char != '~' { text.push_char(char) }
-  }
-
-  squeezed(text)
-}
-
 fn check_heading(screen: Str, game: Game) {
   when = match game.phase {
     :evening | :night => "{days[game.night]} {game.phase.name}"
@@ -58,12 +44,12 @@ fn check_heading(screen: Str, game: Game) {
   is_low_tide = days[game.night] == "Saturday" and game.phase is not :over
   night = if is_low_tide { "low tide night 6/7" } else { "night {game.night + 1} of 7" }
   cells = List.filled_by(12, at => if game.goodwill() > 5 * at { "█" } else { "░" })
-  expect squeezed(screen.lines()[0])
+  expect squeezed(heading_on(screen))
     == "{when} {night} Fees ${game.fees.with_commas()} Goodwill {game.goodwill()} {cells.join("")}"
 
   // Two spaces or more come before each part but the first.
   for start in ["low tide", "night {game.night + 1}", "Fees", "Goodwill"] {
-    expect screen.lines()[0].count(start) == screen.lines()[0].count("  {start}")
+    expect heading_on(screen).count(start) == heading_on(screen).count("  {start}")
   }
 }
 
@@ -77,10 +63,10 @@ fn hull(boat: Boat, marks: [Str; 4] = ["", "◣", "", "◤"]) -> List<Text> {
 
 // Expects the berth's sign, these rows outward from it, and then open water.
 fn check_strip(screen: Str, berth: Berth, night: Night, hulls: [Text]) {
-  expect cell(screen, berth, 1) == "{Int(berth) + 1} {berth.title} {meters(depth(berth, night))}"
-  for row in 0..10 {
+  expect sign_at(screen, berth) == "{Int(berth) + 1} {berth.title} {meters(depth(berth, night))}"
+  for row, drawn in hulls_at(screen, berth) {
     expected = hulls.get(row) else ""
-    expect cell(screen, berth, 2 + row).replace(" ", "") == expected.replace(" ", "")
+    expect drawn.replace(" ", "") == expected.replace(" ", "")
   }
 }
 
@@ -132,11 +118,11 @@ fn log_of(game: Game, night: Night) -> List<Text> {
 }
 
 // Expects the end of tonight's log, on as many of these rows as it needs.
-fn check_log(screen: Str, game: Game, room: Size) {
+fn check_log(rows: [Text], game: Game) {
   lines = log_of(game, game.night)
-  for row, line in lines.last_items(room) { expect screen.lines()[12 + row].starts_with(line) }
+  for row, line in lines.last_items(rows.size) { expect rows[row].starts_with(line) }
 
-  expect rows(screen, 12, 12 + room).size == min(lines.size, room)
+  expect rows.count(row => not row.is_blank()) == min(lines.size, rows.size)
 }
 
 // The words under a raft, and the lines that explain them once it's selected.
@@ -226,7 +212,7 @@ fn check_verdicts(screen: Str, app: App) {
       verdict.add(", ${app.game.price(berth, place)}")
     }
 
-    expect cell(screen, berth, 12) == if berth == app.berth { "▲ {verdict} ▲" } else { verdict }
+    expect caption_at(screen, berth) == if berth == app.berth { "▲ {verdict} ▲" } else { verdict }
   }
 
   var (_, advice) = judgment(app.game, app.berth, boat, offered_place(app, app.berth))
@@ -235,8 +221,8 @@ fn check_verdicts(screen: Str, app: App) {
   }
 
   // There's a blank row above the advice, unless it needs all five.
-  expect rows(screen, if advice.size < 5 { 19 } else { 18 }, 23) == advice
-  expect screen.lines()[18].is_blank() == (advice.size < 5)
+  expect advice_on(screen) == advice
+  expect has_gap_above_advice(screen) == (advice.size < 5)
 }
 
 fn check_waiting_list(screen: Str, app: App) {
@@ -254,7 +240,7 @@ fn check_waiting_list(screen: Str, app: App) {
     expected.push("and {app.game.queue.size - 3} more on the way in")
   }
 
-  expect rows(screen, 13, 18) == expected
+  expect waiting_list_on(screen) == expected
 }
 
 fn check_evening(screen: Str, app: App) {
@@ -285,14 +271,14 @@ fn play_a_boat(edit player: Player, edit rng: random.Rng) {
 fn watch_the_night(edit player: Player) {
   dusk = player.press("")
   check_picture(dusk, player.app)
-  check_log(dusk, player.app.game, 11)
+  check_log(night_log_on(dusk), player.app.game)
   player.app.game.advance()
   while player.app.game.phase is :night {
     entry = player.app.game.log.last() else panic("nothing happened")
     player.app.beat = if entry.event.action is :crossing { 5 } else { 0 }
     screen = player.press("")
     check_heading(screen, player.app.game)
-    check_log(screen, player.app.game, 11)
+    check_log(night_log_on(screen), player.app.game)
     for berth in Berth.all {
       at_rest = player.app.game.raft(berth).boats.flat_map(boat => hull(boat))
       check_strip(
@@ -311,9 +297,9 @@ fn read_the_morning_report(edit player: Player) {
   (screen, game) = (player.press(""), player.app.game)
   check_heading(screen, player.app.game)
   check_picture(screen, player.app)
-  check_log(screen, game, 10)
-  expect rows(screen, 22, 23)
-    == [logbook.tally(game.log.filter(entry => entry.night == game.night))]
+  check_log(morning_log_on(screen), game)
+  expect squeezed(tally_on(screen))
+    == logbook.tally(game.log.filter(entry => entry.night == game.night))
 
   _ = player.press("\r")
 }
@@ -327,8 +313,8 @@ fn read_the_logbook(edit player: Player) {
     lines.append(logged)
   }
 
-  screen = player.press("l")
-  for row, line in lines.last_items(22) { expect screen.lines()[1 + row].starts_with(line) }
+  page = page_on(player.press("l"))
+  for row, line in lines.last_items(page.size) { expect page[row].starts_with(line) }
   _ = player.press("l")
 }
 
@@ -376,9 +362,9 @@ fn prospects(score: Int, ceiling: Int) -> List<Text> {
 fn read_the_accounts(edit player: Player, evenings: Schedule) {
   (screen, game) = (player.press(""), player.app.game)
   check_heading(screen, game)
-  expect screen.lines()[1].contains(" Week {player.app.seed} ")
+  expect page_on(screen)[0].contains(" Week {player.app.seed} ")
 
-  lines = rows(screen.replace("│", ""), 2, 22)
+  lines = accounts_on(screen)
   goodwill = game.goodwill()
   expect lines.has("Fees {game.fees.with_commas()}")
   expect lines.has("Goodwill, {goodwill} × 5 {goodwill * 5}")

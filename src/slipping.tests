@@ -3,6 +3,9 @@ import ./app { App }
 import ./arrivals { Seed, schedule }
 import ./game { Game }
 import ./keyboard { Player, up }
+import ./reading {
+  advice_on, caption_row_on, check_accounts, check_morning, morning_log_on, names_at, tally_on,
+}
 import ./samples { names }
 
 fn at_the_pierhead(week: Seed) -> Player {
@@ -11,39 +14,12 @@ fn at_the_pierhead(week: Seed) -> Player {
   player
 }
 
-// The Pierhead's picture from the dock outward, with the outlined boat in brackets.
-fn picture(screen: Str) -> Text {
-  var boats = List<Text>()
-  for row in 2..12 by 2 {
-    var deck = ""
-    for column, char in screen.lines()[row].char_list() {
-      if column >= 60 and char is 'A'..='Z' | 'a'..='z' | ' ' | '┌' { deck.push_char(char) }
-    }
-
-    name = deck.trim().trim_suffix("t").trim()
-    if name.is_empty() { continue }
-    boats.push(if name.strip_prefix("┌ ") is some(outlined) { "[{outlined}]" } else { name })
-  }
-
-  boats.join(", ")
-}
-
 fn check_offer(screen: Str, boats: Str, caption: Str) {
-  expect picture(screen) == boats and screen.contains("▲ {caption} ▲")
-}
-
-fn advice_on(screen: Str) -> List<Text> {
-  screen.lines()[18..23].map(line => "{line.trim()}").filter(line => not line.is_empty())
+  expect names_at(screen, :pierhead) == boats and screen.contains("▲ {caption} ▲")
 }
 
 // Sends the rest of the evening's boats away, and returns the morning's screen.
 fn Player.sleep(edit self) -> Text { @press("x".repeat(@app.game.queue.size) + " ") }
-
-fn check_morning(screen: Str, day: Str, fees: Int, goodwill: Int) {
-  heading = screen.lines()[0].words().list().join(" ")
-  expect heading.starts_with("{day} morning")
-  expect heading.contains("Fees ${fees} Goodwill {goodwill} ")
-}
 
 fn Player.finish_week(edit self) -> Text {
   while @app.game.phase is not :over {
@@ -51,14 +27,14 @@ fn Player.finish_week(edit self) -> Text {
     _ = @press("\r")
   }
 
-  @press("").words().list().join(" ")
+  @press("")
 }
 
 test "a heavy boat goes against the dock, and the one outside her gets $10 off" {
   var player = at_the_pierhead(28)
   screen = player.press(" ")
   check_offer(screen, "[Lapwing], Doris", "costs 7-9, $10")
-  expect screen.lines()[12].trim().starts_with("too shallow")
+  expect caption_row_on(screen).trim().starts_with("too shallow")
   expect advice_on(screen) == [
     "Doris's crew crosses at 12am and wakes Lapwing (costs 3).",
     "Lapwing leaves Tue 4-6am and wakes Doris (costs 2-4).",
@@ -68,8 +44,9 @@ test "a heavy boat goes against the dock, and the one outside her gets $10 off" 
   _ = player.press(" ")
   morning = player.sleep()
   check_morning(morning, "Tuesday", 50, 24)
-  expect morning.lines()[12] == " dusk Doris gets $10 off, for being shifted to let Lapwing in."
-  expect morning.lines()[22] == " 2 complaints (-6)."
+  expect morning_log_on(morning)[0]
+    == " dusk Doris gets $10 off, for being shifted to let Lapwing in."
+  expect tally_on(morning) == " 2 complaints (-6)."
 }
 
 test "between a heavier boat and a lighter one, she has just one place" {
@@ -131,12 +108,13 @@ test "a boat gets one discount a night, and another if she's shifted on a later 
     == [" dusk Harriet gets $10 off, for being shifted to let Vesper in."]
 
   tuesday = player.press("\r")
-  expect picture(tuesday).ends_with("[Saffron], Harriet") and tuesday.contains("▲ costs 2, $10 ▲")
+  expect names_at(tuesday, :pierhead).ends_with("[Saffron], Harriet")
+    and tuesday.contains("▲ costs 2, $10 ▲")
   _ = player.press(" ")
   check_morning(player.sleep(), "Wednesday", 145, 26)
 
   accounts = player.finish_week()
-  expect accounts.contains("│ Fees 190 │") and accounts.contains("│ Score 320 │")
+  check_accounts(accounts, 190, 26, 320)
   expect accounts.contains("$20 went in discounts.")
 }
 

@@ -1,6 +1,10 @@
 import ./arrivals { schedule }
 import ./boat as boats { Boat, Crew }
 import ./keyboard { Player, down, left, playing, right, up }
+import ./reading {
+  accounts_on, caption_row_on, caption_runs_on, decks_at, heading_on, keys_on, page_on, picture_on,
+  place_of, squeezed,
+}
 import ./samples { boat, names }
 
 fn four_boats() -> Player { playing(["A", "B", "C", "D"].map(name => boat(name))) }
@@ -20,7 +24,7 @@ test "the picture has each raft from the dock outward, and an outline of the wai
     boat("Caper", crew: :band, earliest: 4),
   ])
 
-  expect player.press("  4 3 4").lines()[1..6] == [
+  expect picture_on(player.press("  4 3 4"))[..5] == [
     " 1 Slipway 1.4m      2 Chandlery 2.0m    3 Fuel dock 2.5m    4 Pierhead 3.2m",
     "  Mabel        20t◣               ~       Doris       2t◣     Sea Biscuit   30t◣",
     "  ☾10pm Wed 5-7   ◤         ~             ☾11pm Tue 9-11◤     ☾1am  Thu 8-10   ◤",
@@ -39,7 +43,7 @@ test "the arrows and digits choose a boat and a raft, and wrap around" {
 test "Space ties the boat up, as the line of keys says, and Enter does nothing" {
   var player = Player.new(App.new(53))
   screen = player.press("")
-  expect screen.lines()[23].contains("Space tie up") and not screen.contains("Enter")
+  expect keys_on(screen).contains("Space tie up") and not screen.contains("Enter")
   expect player.press("\r") == screen and player.app == App.new(53)
 
   _ = player.press(" ")
@@ -66,7 +70,7 @@ test "a berth that's refused says why, and Space does nothing there" {
 test "a heavier boat is offered a place inside, and Space slips her in there" {
   var player = playing([boat("Wren"), boat("Mabel", :barge), boat("Eider")])
   screen = player.press(" ")
-  expect row_of(screen, "┌ Mabel") == 2 and row_of(screen, "Wren") == 4
+  expect place_of(screen, "┌ Mabel") == 0 and place_of(screen, "Wren") == 1
   _ = player.press(" ")
   expect names(player.app.game.raft(:slipway).boats) == "Mabel Wren"
 }
@@ -89,13 +93,13 @@ test "i and o move her among the boats of her own weight, and no farther" {
 test "the offer starts afresh for another boat or raft" {
   var player = facing_equals(2)
   keys = each(down, up, down + up, left + right, "21", "x")
-  expect row_of(player.press("ii{keys}"), "┌") == 6
-  expect row_of(player.press("ii"), "┌") == 2
+  expect place_of(player.press("ii{keys}"), "┌") == 2
+  expect place_of(player.press("ii"), "┌") == 0
 }
 
 test "the offer starts afresh once she's tied up" {
   var player = facing_equals(2)
-  expect row_of(player.press("ii "), "┌ D") == 8
+  expect place_of(player.press("ii "), "┌ D") == 3
 }
 
 test "the offer is kept through a page, a resize, or a key that selects the same boat and raft" {
@@ -118,7 +122,7 @@ test "i does nothing in a raft that refuses her" {
 }
 
 test "the evening's line of keys has them all" {
-  expect four_boats().press("").lines()[23]
+  expect keys_on(four_boats().press(""))
     == " ↑↓ boat  ←→ raft  i in  o out  Space tie up  x send away  l log  ? help  q quit"
 }
 
@@ -153,16 +157,16 @@ test "each raft has its own verdict, whichever is selected" {
     boat("Caper", draft: 15, crew: :students),
   ])
 
-  expect player.press("2 3 4 1").lines()[12]
+  expect caption_row_on(player.press("2 3 4 1"))
     == "  ▲ too shallow ▲       costs 2, $10          costs 3            all quiet"
-  expect player.press("3").lines()[12]
+  expect caption_row_on(player.press("3"))
     == "    too shallow         costs 2, $10        ▲ costs 3 ▲          all quiet"
 }
 
 test "a verdict is green if it's quiet, yellow if it may cost and red if it's refused" {
   var player = playing([boat("Wren", earliest: 7), boat("Caper", draft: 15)])
-  verdicts = player.look("2 1").runs()[12].filter(run => not run.text.is_blank())
-  expect verdicts.map(run => "{run.style.color}: {run.text.words().list().join(" ")}")
+  verdicts = caption_runs_on(player.look("2 1")).filter(run => not run.text.is_blank())
+  expect verdicts.map(run => "{run.style.color}: {squeezed(run.text)}")
     == ["red: ▲ too shallow ▲", "yellow: costs 0-2", "green: all quiet all quiet"]
 }
 
@@ -221,16 +225,14 @@ fn Player.wait_for(edit self, text: Str) -> Text {
   panic("it never showed {text}")
 }
 
-fn row_of(screen: Str, text: Str) -> Int? { screen.lines().find_where(line => line.contains(text)) }
-
 test "the night plays by itself, and the raft closes up after an inner boat has gone" {
   var player = playing([boat("Mabel", earliest: 5), boat("Caper", crew: :band, last_night: 1)])
   expect player.press("  ").contains("Monday night")
   expect player.wait_for("!:Mabel").contains("Caper crossed our deck at 12am")
-  expect row_of(player.wait_for("Mabel left at 5am"), "! Caper") == 4
+  expect place_of(player.wait_for("Mabel left at 5am"), "! Caper") == 1
 
   morning = player.wait_for("Tuesday morning")
-  expect row_of(morning, "Caper") == 2 and morning.contains("2 complaints (-6).")
+  expect place_of(morning, "Caper") == 0 and morning.contains("2 complaints (-6).")
   expect player.press("\r").contains("Tuesday evening")
 }
 
@@ -240,13 +242,9 @@ fn slipway_during(boats: [Boat], events: Size, beat: Size) -> List<Text> {
   _ = player.press(" ".repeat(boats.size))
   for _ in 0..events { player.app.game.advance() }
   player.app.beat = beat
-  screen = player.press("")
-  List.filled_by(boats.size, place => {
+  decks_at(player.press(""), :slipway)[..boats.size].map(deck => {
     var start = ""
-    for char in screen.lines()[2 + 2 * place].char_list().first_items(10) {
-      start.push_char(if char == '~' { ' ' } else { char })
-    }
-
+    for char in deck.char_list().first_items(10) { start.push_char(char) }
     "{start.trim_end()}"
   })
 }
@@ -275,9 +273,9 @@ test "the heading has the day, the fees and the goodwill" {
     boat("Caper", crew: :band),
     boat("Eider"),
   ])
-  expect player.press("").lines()[0]
+  expect heading_on(player.press(""))
     == " Monday evening       night 1 of 7    Fees $0        Goodwill  30 ██████░░░░░░"
-  expect player.press("   x ").lines()[0]
+  expect heading_on(player.press("   x "))
     == " Tuesday morning      night 1 of 7    Fees $85       Goodwill  16 ████░░░░░░░░"
 }
 
@@ -312,7 +310,7 @@ test "a finished week is scored, and r deals it again" {
   var player = playing([boat("Wren")])
   screen = player.press("  \r".repeat(7))
   expect screen.contains("names you Deckhand") and screen.contains("thanks from 7 crews")
-  expect screen.lines().any(line => line.words().list().join(" ") == "│ Score 295 │")
+  expect accounts_on(screen).has("Score 295")
 
   _ = player.press("r")
   expect player.app.game == App.new(1).game
@@ -341,8 +339,7 @@ test "the help fits on the screen, and no move is made behind it" {
   screen = player.press("?x")
   expect screen.contains("The marina is full") and screen.contains("Leaves Saturday")
   expect screen.contains("slip inside") and screen.contains("$10 off")
-  text = screen.replace("│", "").words().list().join(" ")
-  expect text.contains("On Saturday night, a low tide takes 0.3m of water")
+  expect squeezed(screen).contains("On Saturday night, a low tide takes 0.3m of water")
   expect not screen.contains("…")
   expect player.press("\r").contains("Waiting") and player.app.game.queue.size == 4
 }
@@ -352,7 +349,10 @@ test "the logbook has every night so far, and pauses this one" {
   expect player.press("l").contains("Nothing has happened yet.")
 
   screen = player.press("l  \r  \r l")
-  expect row_of(screen, "Wren leaves") == 2 and row_of(screen, "Tuesday night") == 3
+  rows = ["Wren leaves", "Tuesday night"].map(
+    text => page_on(screen).find_where(row => row.contains(text))
+  )
+  expect rows == [1, 2]
   for _ in 0..20 {
     player.session.advance(1s)
     expect player.press("") == screen
@@ -362,7 +362,7 @@ test "the logbook has every night so far, and pauses this one" {
 test "a discount is in the logbook from nightfall, and not before" {
   var player = playing([boat("Wren"), boat("Mabel", :barge), boat("Eider")])
   expect player.press("  l").contains("Nothing has happened yet.")
-  expect player.press("lxl").lines()[1..3]
+  expect page_on(player.press("lxl"))[..2]
     == [" Monday night", " dusk Wren gets $10 off, for being shifted to let Mabel in."]
 }
 
