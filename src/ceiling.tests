@@ -1,9 +1,9 @@
 // Real weeks that can't give every rank, played by key at 80 by 24.
 import ./app { App }
-import ./keyboard { Player, down }
+import ./keyboard { Player, down, empty_day, keys_in }
 import ./reading { accounts_on, heading_on }
 
-// An evening to a line, where v is Down and _ is Space.
+// An evening to a line.
 const week_41570 = """
   2_ vv3_ vv2_ v3_ 2_
   vv1_ 2_ v2_ vv2_ v4_ v4_ 1_
@@ -13,10 +13,6 @@ const week_41570 = """
   v3_ v1_ 2_ vv4_ 2_ v4_ vv4_ vv3_ vv1i_ vv4_ vv3i_ v1i_ x
   v2_ vv1_ v1i_ v4_ 4_ vv2_ v4i_ 3_
   """
-
-fn keys_in(evening: Str) -> Text {
-  evening.replace(" ", "").replace("v", down).replace("_", " ")
-}
 
 test "a week that can't make a Harbormaster says so, and doesn't set that goal" {
   var player = Player.new(App.new(41_570))
@@ -56,7 +52,7 @@ test "a goal that's within the ceiling stays, and a rank that just equals it isn
     "You sent 61 boats away.",
   ]
 
-  expect accounts_on(player.press("{"x".repeat(13)} \r".repeat(7)))
+  expect accounts_on(player.press(empty_day.repeat(7)))
     == expected.filter(line => not line.is_empty())
 }
 

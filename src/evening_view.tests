@@ -67,7 +67,8 @@ test "the quote counts the thanks that woken crews keep back" {
   screen = player.press(" ")
 
   (berth, goodwill) = each(("4", 25), ("3", 33))
-  morning = player.press("{berth} xx \r{"x".repeat(7)} ")
+  _ = player.press("{berth} xx \r")
+  morning = player.sleep()
   expect morning.contains("Wednesday morning") and player.app.game.goodwill() == goodwill
   expect screen.contains("▲ costs 8 ▲")
   expect advice_on(screen).last() == "Thanks at stake: Quahog, Walrus."

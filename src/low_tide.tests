@@ -3,7 +3,7 @@ import ./app { App }
 import ./arrivals { Seed, schedule }
 import ./boat { Crew, Night }
 import ./game { Game }
-import ./keyboard { Player, playing }
+import ./keyboard { Player, empty_day, on_evening, playing }
 import ./reading { advice_on, captions_on, check_accounts, check_morning, heading_on, signs_on }
 import ./samples
 
@@ -14,20 +14,6 @@ const sunday = 6
 
 const usual_signs = " 1 Slipway 1.4m      2 Chandlery 2.0m    3 Fuel dock 2.5m    4 Pierhead 3.2m"
 const low_signs = " 1 Slipway 1.1m      2 Chandlery 1.7m    3 Fuel dock 2.2m    4 Pierhead 2.9m"
-
-// Sends the rest of the evening's boats away, and returns the morning's screen.
-fn Player.sleep(edit self) -> Text { @press("x".repeat(@app.game.queue.size) + " ") }
-
-// Every boat has been sent away until this evening.
-fn on_evening(week: Seed, night: Night) -> Player {
-  var player = Player.new(App.new(week))
-  for _ in 0..night {
-    _ = player.sleep()
-    _ = player.press("\r")
-  }
-
-  player
-}
 
 fn check_tide(screen: Str, is_low: Bool) {
   expect signs_on(screen) == if is_low { low_signs } else { usual_signs }
@@ -97,7 +83,7 @@ test "the heading has room for the tide beside the longest fees and goodwill" {
   })
 
   var player = Player.new(App { seed: 1, game: Game.new(evenings) })
-  expect heading_on(player.press("{"x".repeat(13)} \r".repeat(saturday)))
+  expect heading_on(player.press(empty_day.repeat(saturday)))
     == " Saturday evening  low tide  night 6/7  Fees $0      Goodwill  30 ██████░░░░░░"
   expect heading_on(player.press("1     2     3     4      "))
     == " Sunday morning    low tide  night 6/7  Fees $1,400  Goodwill -186 ░░░░░░░░░░░░"
@@ -112,16 +98,6 @@ fn Player.tie(edit self, name: Str, raft: Int, verdict: Str = "all quiet") {
   screen = @press("{raft}")
   expect screen.contains("▲ {verdict} ▲") and screen.contains("┌ {name}")
   _ = @press(" ")
-}
-
-// Sends every other boat away, and expects these final accounts.
-fn Player.check_week(edit self, fees: Int, goodwill: Int, score: Int) {
-  while @app.game.phase is not :over {
-    _ = @sleep()
-    _ = @press("\r")
-  }
-
-  check_accounts(@press(""), fees, goodwill, score)
 }
 
 test "a boat may draw exactly the lower depth, and the tide doesn't wake her" {
@@ -139,7 +115,7 @@ test "at low tide the deepest boats fit nowhere" {
   expect captions_on(screen) == ["too shallow", "too shallow", "too shallow", "too shallow"]
   expect advice_on(screen).last() == "No raft can take Mabel tonight. Press x to send the boat on."
   player.tie("Doris", 4)
-  player.check_week(140, 31, 295)
+  check_accounts(player.finish_week(), 140, 31, 295)
 }
 
 test "the lower depth holds at every place in a raft" {
@@ -150,7 +126,7 @@ test "the lower depth holds at every place in a raft" {
   player.tie("Driftwood", 3, "all quiet, $10")
   expect samples.names(player.app.game.raft(:fuel_dock).boats) == "Driftwood Skylark"
   check_morning(player.sleep(), "Sunday", 45, 31)
-  player.check_week(85, 32, 245)
+  check_accounts(player.finish_week(), 85, 32, 245)
 }
 
 test "a boat that leaves on Saturday morning has the usual depth" {
@@ -166,5 +142,5 @@ test "Sunday's arrivals have the usual depths" {
   var player = on_evening(23, sunday)
   player.tie("Overdraft", 4)
   player.tie("Whimbrel", 2)
-  player.check_week(105, 32, 265)
+  check_accounts(player.finish_week(), 105, 32, 265)
 }

@@ -2,32 +2,14 @@
 import ./app { App }
 import ./arrivals { Seed, schedule }
 import ./game { Game }
-import ./keyboard { Player, up }
+import ./keyboard { Player, at_the_pierhead, up }
 import ./reading {
   advice_on, caption_row_on, check_accounts, check_morning, morning_log_on, names_at, tally_on,
 }
 import ./samples { names }
 
-fn at_the_pierhead(week: Seed) -> Player {
-  var player = Player.new(App.new(week))
-  _ = player.press("4")
-  player
-}
-
 fn check_offer(screen: Str, boats: Str, caption: Str) {
   expect names_at(screen, :pierhead) == boats and screen.contains("▲ {caption} ▲")
-}
-
-// Sends the rest of the evening's boats away, and returns the morning's screen.
-fn Player.sleep(edit self) -> Text { @press("x".repeat(@app.game.queue.size) + " ") }
-
-fn Player.finish_week(edit self) -> Text {
-  while @app.game.phase is not :over {
-    _ = @sleep()
-    _ = @press("\r")
-  }
-
-  @press("")
 }
 
 test "a heavy boat goes against the dock, and the one outside her gets $10 off" {

@@ -3,7 +3,7 @@ import extra/tui { Event }
 import ./app { App, Page }
 import ./arrivals { Seed }
 import ./game { Berth }
-import ./keyboard { Player }
+import ./keyboard { Player, empty_day }
 import ./samples { names }
 
 test "a second Enter on the morning's report or the logbook deals with no boat" {
@@ -58,7 +58,7 @@ test "no key that closes a page or a report also places a boat or sends one away
 
   // Each morning's report leads to an evening, until Sunday's leads to the final accounts.
   for night in 0..7 {
-    _ = player.press("x".repeat(player.app.game.queue.size) + " ")
+    _ = player.sleep()
     if night < 6 { check_closing_keys(player) }
     _ = player.press("\r")
   }
@@ -129,7 +129,7 @@ test "at any size, q asks before it ends a week that's under way" (
   steps: List<(Window, Stroke)>,
 ) {
   var player = Player.new(App.new(11)), is_asking = false
-  _ = player.press("{"x".repeat(13)} \r".repeat(days_played))
+  _ = player.press(empty_day.repeat(days_played))
   for (window, stroke) in steps.first_items(40) {
     before = copy player.app.game
     is_under_way = before.phase is not :over and (before.night > 0 or before.queue.size < 5)

@@ -1,13 +1,11 @@
 import ./arrivals { schedule }
 import ./boat as boats { Boat, Crew }
-import ./keyboard { Player, down, left, playing, right, up }
+import ./keyboard { Player, down, empty_day, four_boats, left, playing, right, up }
 import ./reading {
   accounts_on, caption_row_on, caption_runs_on, decks_at, heading_on, keys_on, page_on, picture_on,
   place_of, squeezed,
 }
 import ./samples { boat, names }
-
-fn four_boats() -> Player { playing(["A", "B", "C", "D"].map(name => boat(name))) }
 
 test "a waiting boat's size, draft, bedtime, hours and fee are shown" {
   var player = playing([boat("Petrel", :ketch, 18, :old_salts, last_night: 1, earliest: 5)])
@@ -214,17 +212,6 @@ test "a terminal that's too small pauses the night, even while q asks" {
   expect player.session.has_quit()
 }
 
-// Lets the night run until the screen shows this text, and returns that screen.
-fn Player.wait_for(edit self, text: Str) -> Text {
-  for _ in 0..200 {
-    screen = @press("")
-    if screen.contains(text) { return screen }
-    @session.advance(100ms)
-  }
-
-  panic("it never showed {text}")
-}
-
 test "the night plays by itself, and the raft closes up after an inner boat has gone" {
   var player = playing([boat("Mabel", earliest: 5), boat("Caper", crew: :band, last_night: 1)])
   expect player.press("  ").contains("Monday night")
@@ -301,8 +288,7 @@ test "a crossing later in the week is remembered by that day" {
   var evenings = schedule(1)
   evenings[2] = [boat("Wren", last_night: 2), boat("Caper", crew: :students, last_night: 2)]
   var player = Player.new(App { seed: 1, game: Game.new(evenings) })
-  nobody_stays = "{"x".repeat(13)} \r"
-  screen = player.press(nobody_stays.repeat(2) + "   \r" + nobody_stays.repeat(4))
+  screen = player.press(empty_day.repeat(2) + "   \r" + empty_day.repeat(4))
   expect screen.contains("Caper's crossing at 11pm on Wednesday.")
 }
 
@@ -319,7 +305,7 @@ test "a finished week is scored, and r deals it again" {
 test "r deals the same week again, and n draws another" {
   (key, week) = each(("r", 42), ("n", 907))
   var player = Player.new(App.new(42))
-  expect player.press("{"x".repeat(13)} \r".repeat(7)).contains("Week 42")
+  expect player.press(empty_day.repeat(7)).contains("Week 42")
 
   if key == "n" { Random.below.answer_next(907) }
   _ = player.press(key)
@@ -397,7 +383,7 @@ test "q asks first, once a week is under way" {
 
 test "q asks on any night, and gives the week's number" {
   var player = Player.new(App.new(42))
-  screen = player.press("{"x".repeat(13)} \r".repeat(each(1..7)) + "q")
+  screen = player.press(empty_day.repeat(each(1..7)) + "q")
   expect screen.contains("week 42 always has") and not player.session.has_quit()
 }
 

@@ -5,6 +5,9 @@ import settings
 import tasks
 import extra/tui
 
+// Saturday brings the most boats, and an x does nothing once night has fallen.
+const most_arrivals = 13
+
 // Plays the program's output on `screen`, which is a terminal emulator, until that shows `text`.
 fn wait_for(terminal: net.Conn, edit screen: tui.Pane, text: Str) {
   while not screen.frame(0).text().contains(text) {
@@ -32,7 +35,7 @@ fn main() {
     wait_for(terminal, edit screen, "{day} evening")
 
     // Offer a boat to each raft and send the rest away. Monday night is left to play by itself.
-    terminal.add("1 2 3 4 {"x".repeat(13)}".bytes)
+    terminal.add("1 2 3 4 {"x".repeat(most_arrivals)}".bytes)
     if day != "Monday" { terminal.add(" ".bytes) }
     wait_for(terminal, edit screen, "Enter carry on")
     terminal.add("\r".bytes)
