@@ -1,12 +1,8 @@
 // Holds the advice about a berth up to what then happens there.
 import ./arrivals { Seed }
-import ./boat as boats { Crew, Delay, Night, WindowStart }
 import ./keyboard { Player, down, playing }
 import ./reading { advice_on, caption_row_on, keys_on }
-import ./samples
-
-type FirstNights = Night where it <= 1
-data Visit { crew: Crew, last_night: FirstNights, earliest: WindowStart, delay: Delay }
+import ./samples { Visit, boats_of }
 
 // The sleep that one boat cost another's crew.
 fn lost_to(game: Game, waker: Str, sleeper: Str) -> Int {
@@ -38,10 +34,7 @@ fn advised(lines: [Text], waker: Str, sleeper: Str) -> (Int, Int) {
 test "every line of advice about sleep comes true" (visits: [Visit; 5]) {
   size = each(0..5)
   steps_in = each(0..=size)
-  raft = List.filled_by(size + 1, at => {
-    Visit { crew, last_night, earliest, delay } = visits[at]
-    samples.boat("Boat{at}", :sloop, 10, crew, last_night, earliest, delay)
-  })
+  raft = boats_of(visits[..=size])
 
   var player = playing(raft)
   screen = player.press(" ".repeat(size) + "i".repeat(steps_in))

@@ -1,9 +1,9 @@
 import random
 import ./arrivals { Seed, schedule }
-import ./boat as boats { Crew, WindowStart }
+import ./boat as boats
 import ./game { Game }
 import ./players { make_move, random_move, sleep_range }
-import ./samples { boat, tie_outside, week_of }
+import ./samples { Visit, boat, boats_of, tie_outside, week_of }
 
 test "a late crew costs something on each night that both boats stay" {
   inner = boat("A", crew: :old_salts, last_night: 3)
@@ -71,9 +71,6 @@ test "a berth costs the sleep that the forecast said" (seed: Seed, player: u8) {
   }
 }
 
-type FirstNights = Night where it <= 1
-data Visit { crew: Crew, last_night: FirstNights, earliest: WindowStart }
-
 // Plays out the stay of the outermost boat. Returns none if the player is dismissed before it ends.
 fn played_cost(raft: [Boat], newcomer: Boat) -> Int? {
   var game = week_of(raft + [newcomer])
@@ -93,16 +90,11 @@ test "the range is just what can happen, over every hour that the boats could le
   visits: [Visit; 5],
 ) {
   size = each(0..5)
-  given = visits[..=size].map(visit => {
-    boat("", crew: visit.crew, last_night: visit.last_night, earliest: visit.earliest)
-  })
+  given = boats_of(visits[..=size])
 
   var costs = List<Int>()
   for delays in 0..3.pow(size + 1) {
-    real = List.filled_by(size + 1, at => {
-      Boat { ..given[at], name: "{at}", delay: delays / 3.pow(at) % 3 }
-    })
-
+    real = List.filled_by(size + 1, at => Boat { ..given[at], delay: delays / 3.pow(at) % 3 })
     costs.push(played_cost(real[..size], real[size]) else return)
   }
 

@@ -1,12 +1,12 @@
 // What the help says, against what the game does.
 import ./app { App }
-import ./boat { Boat, Crew, Delay, WindowStart }
+import ./boat { Boat }
 import ./event { Action }
 import ./forecast
 import ./keyboard { Player }
 import ./players { sleep_range }
 import ./reading { squeezed }
-import ./samples { tie_outside, week_of }
+import ./samples { Visit, boats_of, tie_outside, week_of }
 
 fn help() -> Text { squeezed(Player.new(App.new(1)).press("?")) }
 
@@ -53,18 +53,8 @@ fn hours_by_the_help(action: Action, inner: Boat, outer: Boat) -> (Rule, Int) {
   (:departure, if is_still_there { 8 - leaves } else { 0 })
 }
 
-data Visitor { crew: Crew, stays_on: Bool, earliest: WindowStart, delay: Delay }
-
-fn boats_of(visitors: [Visitor]) -> List<Boat> {
-  List.filled_by(visitors.size, at => {
-    Visitor { crew, stays_on, earliest, delay } = visitors[at]
-    last_night = if stays_on { 1 } else { 0 }
-    samples.boat("{at}", crew: crew, last_night: last_night, earliest: earliest, delay: delay)
-  })
-}
-
-test "a night charges just what the help says" (visitors: [Visitor; 5]) {
-  boats = boats_of(visitors)
+test "a night charges just what the help says" (visits: [Visit; 5]) {
+  boats = boats_of(visits)
   var game = week_of(boats), hours_in_all = 0
   for _ in boats { tie_outside(edit game, 0, :slipway) }
   game.finish_night()
@@ -108,8 +98,8 @@ test "the help says which to believe when the advice adds up to more than the qu
   expect text.contains("The advice may add up to more, since not all of it can happen together.")
 }
 
-test "the advice adds up to the quote, or to more for the help's reason" (visitors: [Visitor; 5]) {
-  (boats, text) = (boats_of(visitors), help())
+test "the advice adds up to the quote, or to more for the help's reason" (visits: [Visit; 5]) {
+  (boats, text) = (boats_of(visits), help())
   for place, newcomer in boats {
     quote = forecast.quote(boats, place, 0, [])
     (_, most_sleep) = sleep_range(boats[..place] + boats[place + 1..], newcomer, place, 0)

@@ -3,15 +3,13 @@
 import random
 import ./app { App }
 import ./arrivals { Seed }
-import ./boat as boats { Boat, Crew, Delay, Night, WindowStart }
+import ./boat as boats { Boat }
 import ./game { Game }
 import ./keyboard { Player, down }
 import ./players { keys_for, random_move }
-import ./samples { boat, tie_outside, week_of }
+import ./samples { Visit, boat, tie_outside, week_of }
 
-type ExtraNights = Night where it <= 1
 type Inside = Size where it <= 4
-data Visit { crew: Crew, extra_nights: ExtraNights, earliest: WindowStart, delay: Delay }
 
 // The longest names that a week can have, so that the advice is as wide as it gets.
 const long_names = ["Clementine", "Elbow Room", "Marguerite", "Sea Biscuit", "Tern Again"]
@@ -69,9 +67,7 @@ test "a quote is the least and the most that the berth can cost, and names the t
   presses = each(0..=inside)
   on_monday = min(early_arrivals, inside)
   given = List.filled_by(inside + 1, at => {
-    Visit { crew, extra_nights, earliest, delay } = visits[at]
-    last_night = extra_nights + if at < on_monday { 0 } else { 1 }
-    boat(long_names[at], :sloop, 10, crew, last_night, earliest, delay)
+    visits[at].boat(long_names[at], arrives: if at < on_monday { 0 } else { 1 })
   })
 
   // Try every hour that's still to come. A boat that left on Tuesday morning keeps its own.

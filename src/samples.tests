@@ -16,6 +16,21 @@ pub fn boat(
   Boat { name, kind, draft, crew, last_night, earliest, delay }
 }
 
+// What a generated test draws for a boat. All such boats weigh the same and fit anywhere, so they
+// may lie in any order.
+pub data Visit { crew: Crew, stays_on: Bool, earliest: WindowStart, delay: Delay }
+
+// She stays for the night when she arrives, and for the next one too if she stays on.
+pub fn Visit.boat(self, name: Str, arrives: Night = 0) -> Boat {
+  last_night = arrives + if @stays_on { 1 } else { 0 }
+  boat(name, crew: @crew, last_night: last_night, earliest: @earliest, delay: @delay)
+}
+
+// They all arrive on Monday.
+pub fn boats_of(visits: [Visit]) -> List<Boat> {
+  List.filled_by(visits.size, at => visits[at].boat("Boat{at}"))
+}
+
 pub fn raft_of(boats: [Boat]) -> Raft {
   var raft = Raft.new(20)
   for each in boats {
