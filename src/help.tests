@@ -3,12 +3,22 @@ import ./app { App }
 import ./boat { Boat }
 import ./event { Action }
 import ./forecast
-import ./keyboard { Player }
+import ./keyboard { Player, four_boats }
 import ./players { sleep_range }
 import ./reading { squeezed }
 import ./samples { Visit, boats_of, tie_outside, week_of }
 
 fn help() -> Text { squeezed(Player.new(App.new(1)).press("?")) }
+
+test "the help fits on the screen, and no move is made behind it" {
+  var player = four_boats()
+  screen = player.press("?x")
+  expect screen.contains("The marina is full") and screen.contains("Leaves Saturday")
+  expect screen.contains("slip inside") and screen.contains("$10 off")
+  expect squeezed(screen).contains("On Saturday night, a low tide takes 0.3m of water")
+  expect not screen.contains("…")
+  expect player.press("\r").contains("Waiting") and player.app.game.queue.size == 4
+}
 
 test "the help says that a crew that was woken before is charged again" {
   var player = Player.new(App.new(11))

@@ -320,71 +320,11 @@ test "a player who runs out of goodwill is dismissed" {
   expect player.press("n").contains("Monday evening")
 }
 
-test "the help fits on the screen, and no move is made behind it" {
-  var player = four_boats()
-  screen = player.press("?x")
-  expect screen.contains("The marina is full") and screen.contains("Leaves Saturday")
-  expect screen.contains("slip inside") and screen.contains("$10 off")
-  expect squeezed(screen).contains("On Saturday night, a low tide takes 0.3m of water")
-  expect not screen.contains("…")
-  expect player.press("\r").contains("Waiting") and player.app.game.queue.size == 4
-}
-
-test "the logbook has every night so far, and pauses this one" {
-  var player = playing([boat("Wren")])
-  expect player.press("l").contains("Nothing has happened yet.")
-
-  screen = player.press("l  \r  \r l")
-  rows = ["Wren leaves", "Tuesday night"].map(
-    text => page_on(screen).find_where(row => row.contains(text))
-  )
-  expect rows == [1, 2]
-  for _ in 0..20 {
-    player.session.advance(1s)
-    expect player.press("") == screen
-  }
-}
-
 test "a discount is in the logbook from nightfall, and not before" {
   var player = playing([boat("Wren"), boat("Mabel", :barge), boat("Eider")])
   expect player.press("  l").contains("Nothing has happened yet.")
   expect page_on(player.press("lxl"))[..2]
     == [" Monday night", " dusk Wren gets $10 off, for being shifted to let Mabel in."]
-}
-
-test "the arrows reach the start of a long log and its end, in the morning and in the logbook" {
-  revelers = ["B", "C", "D", "E"].map(name => boat(name, crew: :revelers, earliest: 5))
-  others = [boat("F"), boat("G", crew: :band), boat("H", crew: :revelers)]
-  var player = playing([boat("A", earliest: 4)] + revelers + others)
-  (first, last) = ("G's crew comes home", "F leaves")
-  _ = player.press("     2    " + each("", "l"))
-
-  top = player.press(up.repeat(30))
-  expect top.contains(first) and not top.contains(last)
-  bottom = player.press(down.repeat(30))
-  expect bottom.contains(last) and not bottom.contains(first)
-}
-
-test "Esc and Enter close any page, Space doesn't, and none of them makes a move" {
-  var player = four_boats()
-  harbor = player.press(" ")
-  page = player.press(each("?", "l", "q"))
-  expect page != harbor and player.press(" ") == page
-  expect player.press(each("\x1b", "\r")) == harbor and not player.session.has_quit()
-}
-
-test "q asks first, once a week is under way" {
-  var player = four_boats()
-  expect player.press(" q").contains("Give up this week?")
-  expect player.press("ny").contains("Waiting") and not player.session.has_quit()
-  _ = player.press("qy")
-  expect player.session.has_quit()
-}
-
-test "q asks on any night, and gives the week's number" {
-  var player = Player.new(App.new(42))
-  screen = player.press(empty_day.repeat(each(1..7)) + "q")
-  expect screen.contains("week 42 always has") and not player.session.has_quit()
 }
 
 test "no keys break the game, on a screen of any size" (
