@@ -71,6 +71,13 @@ pub fn Player.wait_for(edit self, text: Str) -> Text {
 // Sends the rest of the evening's boats away, and returns the morning's screen.
 pub fn Player.sleep(edit self) -> Text { @press("x".repeat(@app.game.queue.size) + " ") }
 
+// Plays these evenings, each written as `keys_in` reads it, and returns the screen that follows the
+// last one's morning.
+pub fn Player.play(edit self, evenings: [Str]) -> Text {
+  for evening in evenings { _ = @press(keys_in(evening) + " \r") }
+  @press("")
+}
+
 // Sends every other boat of the week away, and returns the final accounts.
 pub fn Player.finish_week(edit self) -> Text {
   while @app.game.phase is not :over {

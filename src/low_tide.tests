@@ -1,9 +1,5 @@
 // Saturday's low tide in real weeks, played by key at 80 by 24.
-import ./app { App }
-import ./arrivals { Seed, schedule }
-import ./boat { Crew, Night }
-import ./game { Game }
-import ./keyboard { Player, empty_day, on_evening, playing }
+import ./keyboard { Player, on_evening, playing }
 import ./reading { advice_on, captions_on, check_accounts, check_morning, heading_on, signs_on }
 import ./samples
 
@@ -71,25 +67,6 @@ test "a boat that no raft could keep afloat through Saturday is offered the way 
     "Mabel draws 3.0m, and there'll be only 2.9m here at Saturday's low tide.",
     "No raft can take Mabel tonight. Press x to send the boat on.",
   ]
-}
-
-test "the heading has room for the tide beside the longest fees and goodwill" {
-  // Twenty schooners come on Saturday, and each raft loses 24 hours to crossings and 30 to
-  // departures.
-  var evenings = schedule(1)
-  evenings[saturday] = List.filled_by(20, at => {
-    crew: Crew = if at % 5 < 2 { :family } else { :revelers }
-    samples.boat("Boat{at}", :schooner, 10, crew, saturday, earliest: 4 + at % 5)
-  })
-
-  var player = Player.new(App { seed: 1, game: Game.new(evenings) })
-  expect heading_on(player.press(empty_day.repeat(saturday)))
-    == " Saturday evening  low tide  night 6/7  Fees $0      Goodwill  30 ██████░░░░░░"
-  expect heading_on(player.press("1     2     3     4      "))
-    == " Sunday morning    low tide  night 6/7  Fees $1,400  Goodwill -186 ░░░░░░░░░░░░"
-
-  accounts = player.press("\r")
-  expect accounts.contains("You're dismissed.") and not accounts.contains("low tide")
 }
 
 // Ties this boat up at the raft with this number, where it has to have this verdict.

@@ -60,3 +60,14 @@ pub fn week_of(monday: [Boat], tuesday: [Boat] = []) -> Game {
 pub fn tie_outside(edit game: Game, choice: Size, berth: Berth) {
   game.tie_up(choice, berth, game.raft(berth).boats.size)
 }
+
+// The keys for a well-played week that can't make a Harbormaster, an evening to a line.
+pub const week_41570 = """
+  2_ vv3_ vv2_ v3_ 2_
+  vv1_ 2_ v2_ vv2_ v4_ v4_ 1_
+  3_ vv2_ v1_ v1_ v1_ v3_ x x
+  3_ 4_ vv2_ 2_ 2_ v3_ v4_ v4_ 3ii_
+  2_ 3_ v3_ v3_ vv3_ v3_ vv4_ 1i_ 1i_ 4_ x
+  v3_ v1_ 2_ vv4_ 2_ v4_ vv4_ vv3_ vv1i_ vv4_ vv3i_ v1i_ x
+  v2_ vv1_ v1i_ v4_ 4_ vv2_ v4i_ 3_
+  """

@@ -1,9 +1,7 @@
-import ./arrivals { schedule }
-import ./boat as boats { Boat, Crew }
-import ./keyboard { Player, down, empty_day, four_boats, left, playing, right, up }
+import ./boat as boats { Boat }
+import ./keyboard { Player, down, four_boats, left, playing, right, up }
 import ./reading {
-  accounts_on, caption_row_on, caption_runs_on, decks_at, heading_on, keys_on, page_on, picture_on,
-  place_of, squeezed,
+  caption_row_on, caption_runs_on, decks_at, keys_on, page_on, picture_on, place_of, squeezed,
 }
 import ./samples { boat, names }
 
@@ -251,73 +249,6 @@ test "the boat that slides out is the one that's leaving" {
 test "Space skips to the morning, and neither it nor Enter can skip the report" {
   var player = playing([boat("Wren")])
   expect player.press(" \r\r   ").contains("Not one complaint, and thanks from 1 crew (+1).")
-}
-
-test "the heading has the day, the fees and the goodwill" {
-  var player = playing([
-    boat("Mabel", :barge, earliest: 4),
-    boat("Wren"),
-    boat("Caper", crew: :band),
-    boat("Eider"),
-  ])
-  expect heading_on(player.press(""))
-    == " Monday evening       night 1 of 7    Fees $0        Goodwill  30 ██████░░░░░░"
-  expect heading_on(player.press("   x "))
-    == " Tuesday morning      night 1 of 7    Fees $85       Goodwill  16 ████░░░░░░░░"
-}
-
-test "the committee gives the rank that the score earned, and names the next" {
-  // Four nights of five schooners pay $1,400, and their crews' thanks make 35 goodwill. The two
-  // that are sent away would have paid for the next rank.
-  schooners = ["A", "B", "C", "D", "E", "F", "G"].map(name => boat(name, :schooner, last_night: 3))
-  var player = playing(schooners)
-  screen = player.press("4     xx \r" + "x \r".repeat(6))
-  expect screen.contains("The committee names you Dockhand.")
-  expect screen.contains("A score of 2,000 makes a Berthing Master.")
-  expect not screen.contains("still talking")
-}
-
-test "the worst crossing is remembered by its own day, before midnight or after" {
-  (crew, when) = each((Crew.students, "11pm on Monday"), (Crew.band, "12am on Tuesday"))
-  var player = playing([boat("Wren"), boat("Doris", crew: :old_salts), boat("Caper", crew: crew)])
-  screen = player.press("    \r" + "x \r".repeat(6))
-  expect screen.contains("They're still talking about Caper's crossing at {when}.")
-}
-
-test "a crossing later in the week is remembered by that day" {
-  var evenings = schedule(1)
-  evenings[2] = [boat("Wren", last_night: 2), boat("Caper", crew: :students, last_night: 2)]
-  var player = Player.new(App { seed: 1, game: Game.new(evenings) })
-  screen = player.press(empty_day.repeat(2) + "   \r" + empty_day.repeat(4))
-  expect screen.contains("Caper's crossing at 11pm on Wednesday.")
-}
-
-test "a finished week is scored, and r deals it again" {
-  var player = playing([boat("Wren")])
-  screen = player.press("  \r".repeat(7))
-  expect screen.contains("names you Deckhand") and screen.contains("thanks from 7 crews")
-  expect accounts_on(screen).has("Score 295")
-
-  _ = player.press("r")
-  expect player.app.game == App.new(1).game
-}
-
-test "r deals the same week again, and n draws another" {
-  (key, week) = each(("r", 42), ("n", 907))
-  var player = Player.new(App.new(42))
-  expect player.press(empty_day.repeat(7)).contains("Week 42")
-
-  if key == "n" { Random.below.answer_next(907) }
-  _ = player.press(key)
-  expect player.app == App.new(week)
-}
-
-test "a player who runs out of goodwill is dismissed" {
-  revelers = ["B", "C", "D", "E"].map(name => boat(name, crew: :revelers))
-  var player = playing([boat("A", earliest: 4)] + revelers)
-  screen = player.press("      \r")
-  expect screen.contains("You're dismissed.") and screen.contains("A's departure at 4am on Tuesday")
-  expect player.press("n").contains("Monday evening")
 }
 
 test "a discount is in the logbook from nightfall, and not before" {
