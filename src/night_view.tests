@@ -1,10 +1,27 @@
-// A night has to come out the same however much of it is watched.
+// The night's clock and keys. A night has to come out the same however much of it is watched.
 import random
 import ./arrivals { Seed }
 import ./game { Game }
 import ./keyboard { Player, playing }
 import ./players { make_move, random_move }
+import ./reading { place_of }
 import ./samples { boat }
+
+test "the night plays by itself, and the raft closes up after an inner boat has gone" {
+  var player = playing([boat("Mabel", earliest: 5), boat("Caper", crew: :band, last_night: 1)])
+  expect player.press("  ").contains("Monday night")
+  expect player.wait_for("!:Mabel").contains("Caper crossed our deck at 12am")
+  expect place_of(player.wait_for("Mabel left at 5am"), "! Caper") == 1
+
+  morning = player.wait_for("Tuesday morning")
+  expect place_of(morning, "Caper") == 0 and morning.contains("2 complaints (-6).")
+  expect player.press("\r").contains("Tuesday evening")
+}
+
+test "Space skips to the morning, and neither it nor Enter can skip the report" {
+  var player = playing([boat("Wren")])
+  expect player.press(" \r\r   ").contains("Not one complaint, and thanks from 1 crew (+1).")
+}
 
 // Plays beats until the log has this many entries, or the night ends. None may go by unseen.
 fn watch(edit app: App, entries: Size) {

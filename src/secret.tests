@@ -5,8 +5,18 @@ import ./app { App }
 import ./arrivals { Schedule, Seed, schedule }
 import ./boat { Night }
 import ./game { Game }
-import ./keyboard { Player, down }
+import ./keyboard { Player, down, playing }
 import ./players { keys_for, random_move }
+import ./samples
+
+test "the screen doesn't give away when a boat will really leave" {
+  screens = [0, 1, 2].map(delay => {
+    var player = playing(["A", "B"].map(name => samples.boat(name, earliest: 5, delay: delay)))
+    player.press(" ")
+  })
+
+  expect screens[0] == screens[1] and screens[1] == screens[2]
+}
 
 // The same week, but with new hours for the boats that are still there on this night.
 fn with_other_hours(take evenings: Schedule, night: Night, edit rng: random.Rng) -> Schedule {

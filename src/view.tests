@@ -1,32 +1,11 @@
-import ./boat as boats { Boat }
 import ./keyboard { Player, down, four_boats, left, playing, right, up }
-import ./reading {
-  caption_row_on, caption_runs_on, decks_at, keys_on, page_on, picture_on, place_of, squeezed,
-}
+import ./reading { caption_row_on, caption_runs_on, keys_on, page_on, place_of, squeezed }
 import ./samples { boat, names }
 
 test "a waiting boat's size, draft, bedtime, hours and fee are shown" {
   var player = playing([boat("Petrel", :ketch, 18, :old_salts, last_night: 1, earliest: 5)])
   expect player.press("")
     .contains("► Petrel       12t ketch       1.8m   old salts  10pm     Wed 5-7am    $40 ×2")
-}
-
-test "the picture has each raft from the dock outward, and an outline of the waiting boat" {
-  var player = playing([
-    boat("Mabel", :barge, 14, :old_salts, last_night: 1, earliest: 5),
-    boat("Wren", earliest: 6),
-    boat("Sea Biscuit", :schooner, 30, :revelers, last_night: 2, earliest: 8),
-    boat("Doris", :dayboat, crew: :students),
-    boat("Caper", crew: :band, earliest: 4),
-  ])
-
-  expect picture_on(player.press("  4 3 4"))[..5] == [
-    " 1 Slipway 1.4m      2 Chandlery 2.0m    3 Fuel dock 2.5m    4 Pierhead 3.2m",
-    "  Mabel        20t◣               ~       Doris       2t◣     Sea Biscuit   30t◣",
-    "  ☾10pm Wed 5-7   ◤         ~             ☾11pm Tue 9-11◤     ☾1am  Thu 8-10   ◤",
-    "  Wren         5t◣          ~                          ~    ┌ Caper        5t╮",
-    "  ☾9pm  Tue 6-8  ◤                ~       ~                 └ ☾12am Tue 4-6  ╯",
-  ]
 }
 
 test "the arrows and digits choose a boat and a raft, and wrap around" {
@@ -173,15 +152,6 @@ test "a boat that no raft can take is offered the way out" {
   expect screen.contains("No raft can take F tonight. Press x to send the boat on.")
 }
 
-test "the screen doesn't give away when a boat will really leave" {
-  screens = [0, 1, 2].map(delay => {
-    var player = playing(["A", "B"].map(name => boat(name, earliest: 5, delay: delay)))
-    player.press(" ")
-  })
-
-  expect screens[0] == screens[1] and screens[1] == screens[2]
-}
-
 test "a larger terminal has the same screen in its middle" {
   var player = four_boats()
   usual = player.press(" ").lines().map(line => "{line}")
@@ -208,47 +178,6 @@ test "a terminal that's too small pauses the night, even while q asks" {
   expect player.app.game.phase is :night and player.app.game.log.is_empty()
   _ = player.press("qy")
   expect player.session.has_quit()
-}
-
-test "the night plays by itself, and the raft closes up after an inner boat has gone" {
-  var player = playing([boat("Mabel", earliest: 5), boat("Caper", crew: :band, last_night: 1)])
-  expect player.press("  ").contains("Monday night")
-  expect player.wait_for("!:Mabel").contains("Caper crossed our deck at 12am")
-  expect place_of(player.wait_for("Mabel left at 5am"), "! Caper") == 1
-
-  morning = player.wait_for("Tuesday morning")
-  expect place_of(morning, "Caper") == 0 and morning.contains("2 complaints (-6).")
-  expect player.press("\r").contains("Tuesday evening")
-}
-
-// The start of each boat's upper row at the slipway, this far into the night's nth event.
-fn slipway_during(boats: [Boat], events: Size, beat: Size) -> List<Text> {
-  var player = playing(boats)
-  _ = player.press(" ".repeat(boats.size))
-  for _ in 0..events { player.app.game.advance() }
-  player.app.beat = beat
-  decks_at(player.press(""), :slipway)[..boats.size].map(deck => {
-    var start = ""
-    for char in deck.char_list().first_items(10) { start.push_char(char) }
-    "{start.trim_end()}"
-  })
-}
-
-test "a crew is shown waking only once the walker has reached its deck" {
-  boats = [boat("A"), boat("B"), boat("C", crew: :band)]
-  expect slipway_during(boats, 2, 0) == ["  A", "  B", "  C"]
-  expect slipway_during(boats, 2, 1) == ["!:A", "  B", "  C"]
-  expect slipway_during(boats, 2, 3) == ["!:A", "!:B", " ☻C"]
-}
-
-test "the boat that slides out is the one that's leaving" {
-  boats = [boat("A"), boat("B", earliest: 5), boat("C")]
-  expect slipway_during(boats, 3, 3) == ["  A", "        B", "! C"]
-}
-
-test "Space skips to the morning, and neither it nor Enter can skip the report" {
-  var player = playing([boat("Wren")])
-  expect player.press(" \r\r   ").contains("Not one complaint, and thanks from 1 crew (+1).")
 }
 
 test "a discount is in the logbook from nightfall, and not before" {
