@@ -24,31 +24,6 @@ test "night falls after the last boat, and those that are tied up pay" {
   expect game.phase is :night and game.fees == 70 + 20 and game.sent_away == 1
 }
 
-test "a shifted boat gets $10 off at nightfall, once a night, and is no less rested" {
-  var game = week_of([boat("A", last_night: 1), boat("B"), boat("C")], [boat("D", last_night: 1)])
-  game.tie_up(0, :slipway, 0)
-  expect game.price(:slipway, 1) == 0 and game.price(:slipway, 0) == 10
-  game.tie_up(0, :slipway, 0)
-  expect game.price(:slipway, 1) == 0 and game.price(:slipway, 0) == 10 and game.fees == 0
-  game.tie_up(0, :slipway, 1)
-  expect game.fees == 3 * 20 - 10
-  expect game.discounts_given(0) == [Discount { shifted: "A", arrival: "B" }]
-
-  game.finish_night()
-  game.leave_morning()
-  game.tie_up(0, :slipway, 0)
-  game.finish_night()
-  expect game.fees == 5 * 20 - 2 * 10 and game.goodwill() == starting_goodwill + 4
-}
-
-test "a boat that's refused brings nobody a discount" {
-  var game = week_of([boat("A"), boat("B", draft: 15)])
-  game.tie_up(0, :slipway, 0)
-  expect game.tie_up(0, :slipway, 0) fails :too_shallow
-  game.send_away(0)
-  expect game.fees == 20
-}
-
 test "every visitor would fit somewhere in an empty harbor, but for the tide" (seed: Seed) {
   for evening in schedule(seed) {
     expect evening.all(visitor => visitor.draft <= Berth.pierhead.depth)

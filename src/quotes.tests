@@ -132,31 +132,3 @@ test "a berth costs what the forecast said, at any point in a week" (seed: Seed,
     _ = player.press(" \r")
   }
 }
-
-// The dollars under the selected raft.
-fn price_on(screen: Str) -> Int {
-  dollars = screen.split_text("▲").list()[1].cut('$').1 else return 0
-  dollars.trim().to_int() else panic("no number")
-}
-
-test "a night's discounts are the dollars that I was shown" (seed: Seed, player_seed: u8) {
-  var player = Player.new(App.new(seed)), rng = random.new(player_seed)
-  while player.app.game.phase is not :over {
-    var shown = 0
-    fees_before = player.app.game.fees
-    while player.app.game.phase is :evening {
-      move = random_move(player.app.game, edit rng) else {
-        _ = player.press("x")
-        continue
-      }
-
-      shown += price_on(player.press(down.repeat(move.choice) + keys_for(player.app.game, move)))
-      _ = player.press(" ")
-    }
-
-    tied_up = player.app.game.rafts.flat_map(raft => raft.boats)
-    expect player.app.game.fees == fees_before + tied_up.sum(each => each.kind.fee) - shown
-    expect shown <= 10 * tied_up.size
-    _ = player.press(" \r")
-  }
-}

@@ -150,3 +150,8 @@ pub fn check_accounts(screen: Str, fees: Int, goodwill: Int, score: Int) {
   expect lines.has("Fees {fees.with_commas()}") and lines.has("Score {score.with_commas()}")
   expect lines.has("Goodwill, {goodwill} × 5 {goodwill * 5}")
 }
+
+// Expects these names at the Pierhead, and this caption under the selected raft.
+pub fn check_offer(screen: Str, boats: Str, caption: Str) {
+  expect names_at(screen, :pierhead) == boats and screen.contains("▲ {caption} ▲")
+}

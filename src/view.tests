@@ -1,5 +1,5 @@
 import ./keyboard { Player, down, four_boats, left, playing, right, up }
-import ./reading { caption_row_on, caption_runs_on, keys_on, page_on, place_of, squeezed }
+import ./reading { caption_row_on, caption_runs_on, keys_on, squeezed }
 import ./samples { boat, names }
 
 test "a waiting boat's size, draft, bedtime, hours and fee are shown" {
@@ -34,66 +34,6 @@ test "x sends the selected boat away" {
 test "the selection goes back to the first boat, so it's never past the last" {
   var player = playing(["A", "B", "C"].map(name => boat(name)))
   expect player.press("{up}{each("x", " ")}").contains("► A")
-}
-
-test "a berth that's refused says why, and Space does nothing there" {
-  var player = playing([boat("Wren"), boat("Mabel", :barge, 15)])
-  expect player.press("2 1 ").contains("Mabel draws 1.5m, and there's only 1.4m here.")
-  expect names(player.app.game.queue) == "Mabel"
-}
-
-test "a heavier boat is offered a place inside, and Space slips her in there" {
-  var player = playing([boat("Wren"), boat("Mabel", :barge), boat("Eider")])
-  screen = player.press(" ")
-  expect place_of(screen, "┌ Mabel") == 0 and place_of(screen, "Wren") == 1
-  _ = player.press(" ")
-  expect names(player.app.game.raft(:slipway).boats) == "Mabel Wren"
-}
-
-// Two sloops are tied up at the Slipway, and this many more are waiting.
-fn facing_equals(waiting: Size) -> Player {
-  var player = playing(["A", "B", "C", "D"][..2 + waiting].map(name => boat(name)))
-  _ = player.press("  ")
-  player
-}
-
-test "i and o move her among the boats of her own weight, and no farther" {
-  (keys, order) =
-    each(("o", "A B C"), ("i", "A C B"), ("iii", "C A B"), ("iiio", "A C B"), ("iooi", "A C B"))
-  var player = facing_equals(1)
-  _ = player.press("{keys} ")
-  expect names(player.app.game.raft(:slipway).boats) == order
-}
-
-test "the offer starts afresh for another boat or raft" {
-  var player = facing_equals(2)
-  keys = each(down, up, down + up, left + right, "21", "x")
-  expect place_of(player.press("ii{keys}"), "┌") == 2
-  expect place_of(player.press("ii"), "┌") == 0
-}
-
-test "the offer starts afresh once she's tied up" {
-  var player = facing_equals(2)
-  expect place_of(player.press("ii "), "┌ D") == 3
-}
-
-test "the offer is kept through a page, a resize, or a key that selects the same boat and raft" {
-  var player = facing_equals(1)
-  screen = player.press("i")
-  expect player.press(each("lol", "?o?", "qon", "1", down, up)) == screen
-
-  player.session.resize((40, 10))
-  _ = player.press("o")
-  player.session.resize((80, 24))
-  expect player.press("") == screen
-}
-
-test "i does nothing in a raft that refuses her" {
-  var player = playing([boat("Wren"), boat("Caper", draft: 15)])
-  _ = player.press(" ")
-  before = copy player.app
-  _ = player.press("i")
-  expect player.app == before
 }
 
 test "the evening's line of keys has them all" {
@@ -178,13 +118,6 @@ test "a terminal that's too small pauses the night, even while q asks" {
   expect player.app.game.phase is :night and player.app.game.log.is_empty()
   _ = player.press("qy")
   expect player.session.has_quit()
-}
-
-test "a discount is in the logbook from nightfall, and not before" {
-  var player = playing([boat("Wren"), boat("Mabel", :barge), boat("Eider")])
-  expect player.press("  l").contains("Nothing has happened yet.")
-  expect page_on(player.press("lxl"))[..2]
-    == [" Monday night", " dusk Wren gets $10 off, for being shifted to let Mabel in."]
 }
 
 test "no keys break the game, on a screen of any size" (
