@@ -2,11 +2,12 @@
 // here calls the forecast.
 import random
 import ./app { App }
-import ./arrivals { Seed }
+import ./arrivals { Seed, schedule }
 import ./boat as boats { Boat }
 import ./game { Game }
 import ./keyboard { Player, down }
 import ./players { keys_for, random_move }
+import ./reading { advice_on }
 import ./samples { Visit, boat, tie_outside, week_of }
 
 type Inside = Size where it <= 4
@@ -131,4 +132,85 @@ test "a berth costs what the forecast said, at any point in a week" (seed: Seed,
 
     _ = player.press(" \r")
   }
+}
+
+test "the quote counts the thanks that woken crews keep back" {
+  var player = Player.new(App.new(6))
+  expect player.press("4").contains("▲ all quiet ▲") and player.press(" ").contains("▲ all quiet ▲")
+  screen = player.press(" ")
+
+  (berth, goodwill) = each(("4", 25), ("3", 33))
+  _ = player.press("{berth} xx \r")
+  morning = player.sleep()
+  expect morning.contains("Wednesday morning") and player.app.game.goodwill() == goodwill
+  expect screen.contains("▲ costs 8 ▲")
+  expect advice_on(screen).last() == "Thanks at stake: Quahog, Walrus."
+}
+
+// Expects this caption at the Pierhead and this advice, after these keys in this week.
+fn check_quote(week: Seed, keys: Str, quote: Str, lines: [Text]) {
+  var player = Player.new(App.new(week))
+  screen = player.press("4{keys}")
+  expect screen.contains("▲ {quote} ▲") and advice_on(screen) == lines
+}
+
+test "the newcomer's own thanks count too" {
+  check_quote(11, " ", "costs 0-2", [
+    "Dunlin leaves Tue 7-9am and may wake Calypso (costs 0-1).",
+    "Thanks at stake: Calypso.",
+  ])
+}
+
+test "a crew that another boat wakes anyway has no thanks to lose" {
+  check_quote(199, " ", "costs 4", [
+    "Daydream's crew crosses at 12am and wakes Fulmar (costs 3).",
+    "Thanks at stake: Fulmar.",
+  ])
+  check_quote(199, "  ", "costs 4", [
+    "Harriet's crew crosses at 1am and wakes Fulmar (costs 2).",
+    "Harriet's crew crosses at 1am and wakes Daydream (costs 1).",
+    "Thanks at stake: Daydream.",
+  ])
+}
+
+test "the sleep and the thanks are counted at the same hours" {
+  check_quote(129, "  ", "costs 4-8", [
+    "Puffin leaves Wed 5-7am and may wake Marguerite (costs 0-3).",
+    "Marguerite's crew crosses at 11pm and wakes Gladys (costs 4).",
+    "Thanks at stake: Gladys, Marguerite.",
+  ])
+}
+
+test "a crew that was woken on an earlier night has no thanks to lose" {
+  to_tuesday = "  xxx \r"
+  check_quote(3, to_tuesday, "costs 8-10", [
+    "Grebe's crew crosses at 1am and wakes Overdraft (costs 6).",
+    "Overdraft leaves Thu 5-7am and wakes Grebe (costs 1-3).",
+    "Thanks at stake: Grebe.",
+  ])
+  check_quote(3, to_tuesday + down, "costs 1", [
+    "Daydream's crew crosses at 11pm and wakes Overdraft (costs 1).",
+  ])
+  check_quote(3, to_tuesday + down + down, "all quiet", [
+    "Nimbus wouldn't wake anyone who's here now, or be woken by them.",
+  ])
+}
+
+// Tern Again's cost in week 121, if she and Elbow Room leave at these hours.
+fn cost_in_week_121(elbow_room: Int, tern_again: Int) -> Int {
+  var evenings = schedule(121)
+  evenings[0][0].delay = elbow_room - evenings[0][0].earliest
+  evenings[0][2].delay = tern_again - evenings[0][2].earliest
+  goodwills = ["3", "4"].map(raft => {
+    var player = Player.new(App { seed: 121, game: Game.new(evenings) })
+    _ = player.press("4  {raft} ")
+    _ = player.finish_week()
+    player.app.game.goodwill()
+  })
+
+  goodwills[0] - goodwills[1]
+}
+
+test "her cheapest hour may be neither her first nor her last" {
+  expect cost_in_week_121(7, 7) == 1 and cost_in_week_121(7, 6) > 1 and cost_in_week_121(7, 8) > 1
 }
