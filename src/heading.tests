@@ -4,7 +4,7 @@ import ./arrivals { schedule }
 import ./boat as boats { Crew }
 import ./game { Game }
 import ./keyboard { Player, empty_day, keys_in, playing }
-import ./reading { heading_on }
+import ./reading { heading_on, heading_runs_on, squeezed }
 import ./samples { boat, week_41570 }
 
 test "the heading has the day, the fees and the goodwill" {
@@ -18,6 +18,17 @@ test "the heading has the day, the fees and the goodwill" {
     == " Monday evening       night 1 of 7    Fees $0        Goodwill  30 ██████░░░░░░"
   expect heading_on(player.press("   x "))
     == " Tuesday morning      night 1 of 7    Fees $85       Goodwill  16 ████░░░░░░░░"
+}
+
+test "the meter is red at 10 goodwill, and green at 11" {
+  (week, goodwill, meter) = each((16, 10, "red: ██"), (24, 11, "green: ███"))
+  var player = Player.new(App.new(week))
+  morning = player.look(keys_in("4_____") + " ")
+  heading = squeezed(heading_on(morning.text()))
+  expect heading.starts_with("Tuesday morning") and heading.contains("Goodwill {goodwill} ")
+
+  filled = heading_runs_on(morning).filter(run => run.text.contains("█"))
+  expect filled.map(run => "{run.style.color}: {run.text}") == ["{meter}"]
 }
 
 fn check_tide_heading(screen: Str, time: Str, fees: Str, meter: Str) {

@@ -1,13 +1,26 @@
 // Which place a waiting boat is offered, how i and o move her, and what a raft that refuses her
 // does.
-import ./keyboard { Player, at_the_pierhead, down, left, playing, right, up }
-import ./reading { advice_on, check_morning, check_offer, place_of }
+import ./app { App }
+import ./keyboard { Player, at_the_pierhead, down, keys_in, left, playing, right, up }
+import ./reading { advice_on, caption_at, check_morning, check_offer, place_of }
 import ./samples { boat, names }
 
 test "a berth that's refused says why, and Space does nothing there" {
   var player = playing([boat("Wren"), boat("Mabel", :barge, 15)])
   expect player.press("2 1 ").contains("Mabel draws 1.5m, and there's only 1.4m here.")
   expect names(player.app.game.queue) == "Mabel"
+}
+
+test "a raft that's both full and too shallow says that it's too shallow" {
+  var player = Player.new(App.new(90))
+  _ = player.play(["3_____"])
+  screen = player.press(keys_in("__"))
+  expect player.app.game.raft(:fuel_dock).boats.size == 5
+  expect caption_at(screen, :fuel_dock) == "▲ too shallow ▲"
+  expect advice_on(screen) == ["Mabel draws 3.0m, and there's only 2.5m here."]
+
+  next = player.press(down)
+  expect next.contains("► Juniper") and caption_at(next, :fuel_dock) == "▲ full ▲"
 }
 
 test "i does nothing in a raft that refuses her" {

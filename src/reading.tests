@@ -51,6 +51,8 @@ fn strip_of(line: Str, berth: Berth) -> Text {
 
 pub fn heading_on(screen: Str) -> Text { row(screen, heading_row) }
 
+pub fn heading_runs_on(frame: Frame) -> List<Run> { frame.runs()[heading_row] }
+
 pub fn keys_on(screen: Str) -> Text { row(screen, keys_row) }
 
 // All the rows between the heading and the line of keys.
