@@ -14,7 +14,7 @@ pub spec fn is_playable(evenings: Schedule) -> Bool {
   }
 }
 
-// The harbor fills toward Saturday's fireworks.
+// From Monday. Each evening is busier than the last until Saturday's.
 const arrivals_per_evening = [5, 7, 8, 9, 11, 13, 8]
 
 // A case that's listed twice is twice as likely.

@@ -23,7 +23,7 @@ fn pay(game: Game, move: Move) -> Int {
 fn waste(game: Game, move: Move) -> Int {
   (raft, boat) = (game.raft(move.berth), game.waiting()[move.choice])
   step_down = (raft.boats.last()?.kind.tons else 30) - boat.kind.tons
-  step_down - boat.kind.tons / 2 + (raft.depth - boat.draft) / 2
+  step_down - boat.kind.tons / 2 + (raft.usual_depth - boat.draft) / 2
 }
 
 fn choose(game: Game, temperament: Temperament, slips_in: Bool, edit rng: random.Rng) -> Move? {

@@ -56,7 +56,7 @@ pub type Strip { frame: Frame, sea: Color }
 fn Strip.new(berth: Berth, night: Night, is_dark: Bool) -> Strip {
   var frame = Frame.new((berth_columns, rows))
   sea = if is_dark { night_water } else { water(berth) }
-  sign = " {Int(berth) + 1} {berth.title} {words.meters(tide.depth_on(night, berth.depth))}"
+  sign = " {Int(berth) + 1} {berth.title} {words.meters(tide.depth_on(night, berth.usual_depth))}"
   frame.put(0, 0, sign.pad_end(berth_columns), solid(planks))
 
   ripples = Style { color: :numbered(74), background: sea }

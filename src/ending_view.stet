@@ -40,10 +40,10 @@ fn verdict(game: Game) {
 }
 
 fn accounts(game: Game) {
-  worth = score.points_per_goodwill
+  (goodwill, points_each) = (game.goodwill(), score.points_per_goodwill)
   ui.column(() => {
     ui.label(account("Fees", game.fees))
-    ui.label(account("Goodwill, {game.goodwill()} × {worth}", game.goodwill() * worth))
+    ui.label(account("Goodwill, {goodwill} × {points_each}", goodwill * points_each))
     ui.label(account("Score", score.points(game)), style: styles.strong)
   })
 }

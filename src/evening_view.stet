@@ -54,13 +54,13 @@ fn berth_column(game: Game, berth: Berth, boat: Boat, place: Size, is_selected: 
     Strip.at_rest(game, berth)
   }
 
-  (text, style) = verdict(game, berth, boat, place)
+  (text, style) = caption(game, berth, boat, place)
   price = if fits { game.price(berth, place) } else { 0 }
-  caption = if price > 0 { "{text}, {words.dollars(price)}" } else { text }
+  priced = if price > 0 { "{text}, {words.dollars(price)}" } else { text }
   ui.column(width: :fixed(chart.berth_columns), () => {
     ui.canvas(height: :fixed(chart.rows), (edit frame) => strip.draw(edit frame))
     ui.label(
-      if is_selected { marked(caption) } else { caption },
+      if is_selected { marked(priced) } else { priced },
       style: Style { ..style, reverse: is_selected },
       align: :center,
     )
@@ -68,8 +68,8 @@ fn berth_column(game: Game, berth: Berth, boat: Boat, place: Size, is_selected: 
 }
 
 // The dearest berths leave no room for the margins.
-fn marked(caption: Str) -> Text {
-  text = " ▲ {caption} ▲ "
+fn marked(priced: Str) -> Text {
+  text = " ▲ {priced} ▲ "
   if text.char_count() <= chart.berth_columns { text } else { text.trim() }
 }
 
@@ -77,7 +77,7 @@ fn quote_for(game: Game, berth: Berth, boat: Boat, place: Size) -> Quote {
   forecast.quote(game.raft(berth).with_boat(boat, place), place, game.night, game.woken(berth))
 }
 
-fn verdict(game: Game, berth: Berth, boat: Boat, place: Size) -> (Text, Style) {
+fn caption(game: Game, berth: Berth, boat: Boat, place: Size) -> (Text, Style) {
   require place <= game.raft(berth).boats.size
   proved require boat.last_night >= game.night
 
@@ -153,7 +153,7 @@ fn details(game: Game, boat: Boat) -> Text {
   cells.join("")
 }
 
-// Gives the reasons for the selected berth's verdict.
+// Gives the reasons for the selected berth's caption.
 fn advice(game: Game, berth: Berth, boat: Boat, place: Size) -> List<Run> {
   raft = game.raft(berth)
   if raft.refusal(boat, game.night) is some(reason) {

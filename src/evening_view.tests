@@ -10,7 +10,7 @@ test "a waiting boat's size, draft, bedtime, hours and fee are shown" {
     .contains("► Petrel       12t ketch       1.8m   old salts  10pm     Wed 5-7am    $40 ×2")
 }
 
-test "each raft has its own verdict, whichever is selected" {
+test "each raft has its own caption, whichever is selected" {
   var player = playing([
     boat("Eider", :dayboat, crew: :band),
     boat("Wren"),
@@ -24,10 +24,10 @@ test "each raft has its own verdict, whichever is selected" {
     == "    too shallow         costs 2, $10        ▲ costs 3 ▲          all quiet"
 }
 
-test "a verdict is green if it's quiet, yellow if it may cost and red if it's refused" {
+test "a caption is green if it's quiet, yellow if it may cost and red if it's refused" {
   var player = playing([boat("Wren", earliest: 7), boat("Caper", draft: 15)])
-  verdicts = caption_runs_on(player.look("2 1")).filter(run => not run.text.is_blank())
-  expect verdicts.map(run => "{run.style.color}: {squeezed(run.text)}")
+  captions = caption_runs_on(player.look("2 1")).filter(run => not run.text.is_blank())
+  expect captions.map(run => "{run.style.color}: {squeezed(run.text)}")
     == ["red: ▲ too shallow ▲", "yellow: costs 0-2", "green: all quiet all quiet"]
 }
 

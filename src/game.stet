@@ -6,7 +6,7 @@ import ./raft { Raft, floats_on, has_room_for }
 import ./tide { UsualDepth }
 
 // The places along the dock where a raft can lie.
-pub table Berth | title: Str  | depth: UsualDepth {
+pub table Berth | title: Str  | usual_depth: UsualDepth {
   slipway       | "Slipway"   | 14
   chandlery     | "Chandlery" | 20
   fuel_dock     | "Fuel dock" | 25
@@ -16,7 +16,7 @@ pub table Berth | title: Str  | depth: UsualDepth {
 // Every berth has 0.3m less water on Saturday night, and its usual depth on the other six.
 claim every berth: Berth {
   every night in 0..7 {
-    tide.depth_on(night, berth.depth)
+    tide.depth_on(night, berth.usual_depth)
       == if night == 5 { [11, 17, 22, 29][Int(berth)] } else { [14, 20, 25, 32][Int(berth)] }
   }
 }
@@ -66,13 +66,13 @@ pub type Game {
   pub readonly fees: Int = 0,
   pub readonly sent_away: Int = 0,
 }
-  // Each raft keeps to the depth of the berth where it lies.
-  claim every berth: Berth { @rafts[Int(berth)].depth == berth.depth }
+  // Each raft keeps to the usual depth of the berth where it lies.
+  claim every berth: Berth { @rafts[Int(berth)].usual_depth == berth.usual_depth }
   // No boat lies in water too shallow for it, tonight or on any night of its stay.
   claim every berth: Berth {
     every boat in @rafts[Int(berth)].boats {
-      boat.draft <= tide.depth_on(@night, berth.depth)
-        and every night in @night..=boat.last_night { floats_on(night, berth.depth, boat) }
+      boat.draft <= tide.depth_on(@night, berth.usual_depth)
+        and every night in @night..=boat.last_night { floats_on(night, berth.usual_depth, boat) }
     }
   }
   claim is_playable(@schedule)
@@ -122,7 +122,7 @@ proof fn night_is_paid(boats: [Boat], night: Night) {
 // The most that a boat which comes on this evening can add to the score.
 pub spec fn worth(boat: Boat, arrives: Night) -> Int {
   has_water = any berth: Berth {
-    every night in arrives..=boat.last_night { floats_on(night, berth.depth, boat) }
+    every night in arrives..=boat.last_night { floats_on(night, berth.usual_depth, boat) }
   }
 
   if has_water { due_from(boat, arrives) } else { 0 }
@@ -161,10 +161,10 @@ pub fn Game.new(schedule: Schedule) -> Game {
   claim result.schedule == schedule and best_score(result) == 150 + worth_from(schedule, 0)
 
   rafts = [
-    Raft.new(Berth.slipway.depth),
-    Raft.new(Berth.chandlery.depth),
-    Raft.new(Berth.fuel_dock.depth),
-    Raft.new(Berth.pierhead.depth),
+    Raft.new(Berth.slipway.usual_depth),
+    Raft.new(Berth.chandlery.usual_depth),
+    Raft.new(Berth.fuel_dock.usual_depth),
+    Raft.new(Berth.pierhead.usual_depth),
   ]
 
   Game { schedule, rafts, queue: schedule[0] }
@@ -520,7 +520,7 @@ pub fn Game.leave_morning(edit self) {
   }
 
   prove every berth: Berth {
-    every boat in @raft(berth).boats { floats_on(@night + 1, berth.depth, boat) }
+    every boat in @raft(berth).boats { floats_on(@night + 1, berth.usual_depth, boat) }
   }
 
   @night += 1

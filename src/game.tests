@@ -26,7 +26,7 @@ test "night falls after the last boat, and those that are tied up pay" {
 
 test "every visitor would fit somewhere in an empty harbor, but for the tide" (seed: Seed) {
   for evening in schedule(seed) {
-    expect evening.all(visitor => visitor.draft <= Berth.pierhead.depth)
+    expect evening.all(visitor => visitor.draft <= Berth.pierhead.usual_depth)
   }
 }
 

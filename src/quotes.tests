@@ -100,12 +100,12 @@ test "a quote is the least and the most that the berth can cost, and names the t
   expect not screen.contains("…")
 }
 
-// The least and the most that the selected raft's verdict says it will cost.
+// The least and the most that the selected raft's caption says it will cost.
 fn quote_on(screen: Str) -> (Int, Int) {
-  verdict = screen.split_text("▲").list()[1].cut(',').0.trim()
-  if verdict == "all quiet" { return (0, 0) }
+  caption = screen.split_text("▲").list()[1].cut(',').0.trim()
+  if caption == "all quiet" { return (0, 0) }
 
-  (least, most) = verdict.trim_prefix("costs ").cut('-')
+  (least, most) = caption.trim_prefix("costs ").cut('-')
   (least.to_int() else panic("no number"), (most else least).to_int() else panic("no number"))
 }
 

@@ -7,18 +7,18 @@ import ./tide { UsualDepth }
 pub const max_boats = 5
 
 // The first boat lies against the dock.
-pub type Raft { pub readonly depth: UsualDepth, pub readonly boats: List<Boat> }
+pub type Raft { pub readonly usual_depth: UsualDepth, pub readonly boats: List<Boat> }
   // No boat lies outside a lighter one.
   claim every outer in 0..@boats.size {
     every inner in 0..outer { @boats[outer].kind.tons <= @boats[inner].kind.tons }
   }
   // No boat draws more than the usual depth. Game, which knows the night, answers for the tide.
-  claim every boat in @boats { boat.draft <= @depth }
+  claim every boat in @boats { boat.draft <= @usual_depth }
   claim @boats.size <= max_boats
 
 pub type Refusal = too_shallow | full
 
-pub fn Raft.new(depth: UsualDepth) -> Raft { Raft { depth, boats: [] } }
+pub fn Raft.new(usual_depth: UsualDepth) -> Raft { Raft { usual_depth, boats: [] } }
 
 pub spec fn floats_on(night: Night, usual: UsualDepth, boat: Boat) -> Bool {
   opaque
@@ -28,8 +28,8 @@ pub spec fn floats_on(night: Night, usual: UsualDepth, boat: Boat) -> Bool {
 
 // True if she'd have enough water here tonight, and on each later night of her stay.
 pub spec fn stays_afloat(raft: Raft, boat: Boat, tonight: Night) -> Bool {
-  floats_on(tonight, raft.depth, boat)
-    and every night in tonight..=boat.last_night { floats_on(night, raft.depth, boat) }
+  floats_on(tonight, raft.usual_depth, boat)
+    and every night in tonight..=boat.last_night { floats_on(night, raft.usual_depth, boat) }
 }
 
 pub spec fn has_room_for(raft: Raft, boat: Boat, tonight: Night) -> Bool {
@@ -44,10 +44,10 @@ pub fn Raft.refusal(self, boat: Boat, tonight: Night) -> Refusal? {
   claim if result == :too_shallow { not stays_afloat(self, boat, tonight) }
   claim if result == :full { @boats.size >= max_boats }
 
-  prove floats_on(tide.low_night, @depth, boat) == (boat.draft <= @depth - tide.fall)
+  prove floats_on(tide.low_night, @usual_depth, boat) == (boat.draft <= @usual_depth - tide.fall)
 
   // She can't be moved once she's tied up, so a low tide that's still to come counts too.
-  if boat.draft > tide.least_depth(tonight, boat.last_night, @depth) { return :too_shallow }
+  if boat.draft > tide.least_depth(tonight, boat.last_night, @usual_depth) { return :too_shallow }
   if @boats.size == max_boats { return :full }
   none
 }
@@ -104,7 +104,7 @@ pub fn Raft.tie(edit self, boat: Boat, place: Size, tonight: Night) {
     @boats == old @boats
   }
 
-  claim @depth == old @depth
+  claim @usual_depth == old @usual_depth
 
   if @refusal(boat, tonight) is some(reason) { fail reason }
   @boats.insert(place, boat)
@@ -115,7 +115,7 @@ pub fn Raft.cast_off(edit self, place: Size) {
   require place < @boats.size
 
   claim @boats == (old @boats)[..place] + (old @boats)[place + 1..]
-  claim @depth == old @depth
+  claim @usual_depth == old @usual_depth
 
   @boats.remove(place)
 }

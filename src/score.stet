@@ -6,7 +6,8 @@ import ./tide
 
 pub const points_per_goodwill = 5
 
-// A simple player who avoids every risk scores about 2,100, and one who weighs it about 2,500.
+// In balance.tests, a simple player who takes no risk averages 2,071 a week, and one who weighs it
+// 2,477. If they never slip a boat in, they average 1,765 and 2,024.
 pub table Rank | least: Int | title: Str        | remark: Str {
   deckhand     | 0          | "Deckhand"        | "A restful week, above all for the cash box."
   dockhand     | 1400       | "Dockhand"        | "The committee has seen worse Augusts."
@@ -27,8 +28,9 @@ fn most_from(boat: Boat, arrives: Night) -> Int {
 
   claim result == worth(boat, arrives)
 
-  has_water =
-    Berth.all.any(berth => boat.draft <= tide.least_depth(arrives, boat.last_night, berth.depth))
+  has_water = Berth.all.any(
+    berth => boat.draft <= tide.least_depth(arrives, boat.last_night, berth.usual_depth)
+  )
   if has_water {
     boat.kind.fee * (boat.last_night - arrives + 1) + points_per_goodwill
   } else {

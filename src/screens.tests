@@ -24,7 +24,7 @@ fn clock(hour: Int) -> Text { "{(hour + 11) % 12 + 1}{if hour < 0 { "pm" } else 
 fn meters(tenths: Int) -> Text { "{(F64(tenths) / 10.0).to_fixed(1)}m" }
 
 fn depth(berth: Berth, night: Night) -> Int {
-  if days[night] == "Saturday" { [11, 17, 22, 29][Int(berth)] } else { berth.depth }
+  if days[night] == "Saturday" { [11, 17, 22, 29][Int(berth)] } else { berth.usual_depth }
 }
 
 fn window(boat: Boat) -> Text {
@@ -126,7 +126,7 @@ fn check_log(rows: [Text], game: Game) {
 }
 
 // The words under a raft, and the lines that explain them once it's selected.
-fn judgment(game: Game, berth: Berth, boat: Boat, place: Size) -> (Text, List<Text>) {
+fn caption_and_advice(game: Game, berth: Berth, boat: Boat, place: Size) -> (Text, List<Text>) {
   raft = game.raft(berth).boats
   for night in game.night..=boat.last_night {
     if boat.draft <= depth(berth, night) { continue }
@@ -202,20 +202,20 @@ fn trouble(inner: Boat, outer: Boat, game: Game, is_brief: Bool) -> List<Text> {
   lines
 }
 
-fn check_verdicts(screen: Str, app: App) {
+fn check_captions(screen: Str, app: App) {
   boat = app.game.queue[app.choice]
   for berth in Berth.all {
     place = offered_place(app, berth)
-    var (verdict, _) = judgment(app.game, berth, boat, place)
+    var (caption, _) = caption_and_advice(app.game, berth, boat, place)
     if app.game.raft(berth).refusal(boat, app.game.night) is none
         and app.game.price(berth, place) > 0 {
-      verdict.add(", ${app.game.price(berth, place)}")
+      caption.add(", ${app.game.price(berth, place)}")
     }
 
-    expect caption_at(screen, berth) == if berth == app.berth { "▲ {verdict} ▲" } else { verdict }
+    expect caption_at(screen, berth) == if berth == app.berth { "▲ {caption} ▲" } else { caption }
   }
 
-  var (_, advice) = judgment(app.game, app.berth, boat, offered_place(app, app.berth))
+  var (_, advice) = caption_and_advice(app.game, app.berth, boat, offered_place(app, app.berth))
   if app.game.rafts.all(raft => raft.refusal(boat, app.game.night) is not none) {
     advice.push("No raft can take {boat.name} tonight. Press x to send the boat on.")
   }
@@ -246,7 +246,7 @@ fn check_waiting_list(screen: Str, app: App) {
 fn check_evening(screen: Str, app: App) {
   check_heading(screen, app.game)
   check_picture(screen, app)
-  check_verdicts(screen, app)
+  check_captions(screen, app)
   check_waiting_list(screen, app)
 }
 

@@ -69,11 +69,11 @@ test "a boat that no raft could keep afloat through Saturday is offered the way 
   ]
 }
 
-// Ties this boat up at the raft with this number, where it has to have this verdict.
-fn Player.tie(edit self, name: Str, raft: Int, verdict: Str = "all quiet") {
+// Ties this boat up at the raft with this number, where it has to have this caption.
+fn Player.tie(edit self, name: Str, raft: Int, caption: Str = "all quiet") {
   _ = @call(name)
   screen = @press("{raft}")
-  expect screen.contains("▲ {verdict} ▲") and screen.contains("┌ {name}")
+  expect screen.contains("▲ {caption} ▲") and screen.contains("┌ {name}")
   _ = @press(" ")
 }
 

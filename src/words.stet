@@ -43,9 +43,9 @@ pub fn refusal(refusal: Refusal, raft: Raft, boat: Boat, tonight: Night) -> Text
 // The line about a tide that's still to come only just fits with the longest name.
 fn too_shallow(raft: Raft, boat: Boat, tonight: Night) -> Text {
   draws = "{boat.name} draws {meters(boat.draft)}"
-  depth = tide.depth_on(tonight, raft.depth)
+  depth = tide.depth_on(tonight, raft.usual_depth)
   if boat.draft <= depth {
-    low = meters(tide.depth_on(tide.low_night, raft.depth))
+    low = meters(tide.depth_on(tide.low_night, raft.usual_depth))
     return "{draws}, and there'll be only {low} here at {day(tide.low_night)}'s low tide."
   }
 
