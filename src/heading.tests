@@ -1,8 +1,6 @@
-// The top row of every screen.
 import ./app { App }
 import ./arrivals { schedule }
 import ./boat as boats { Crew }
-import ./game { Game }
 import ./keyboard { Player, empty_day, keys_in, playing }
 import ./reading { heading_on, heading_runs_on, squeezed }
 import ./samples { boat, week_41570 }
