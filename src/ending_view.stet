@@ -1,6 +1,7 @@
 // The harbor committee's verdict on the week.
 import extra/term_ui as ui
 import ./app { App, random_seed }
+import ./ceiling
 import ./game { Game }
 import ./logbook
 import ./score
@@ -19,17 +20,17 @@ pub fn show(edit app: App) {
 }
 
 fn verdict(game: Game) {
-  (points, ceiling) = (score.points(game), score.ceiling(game.schedule))
+  (points, most) = (score.points(game), ceiling.of_week(game.schedule))
   ui.column(() => if score.rank(points, game.goodwill()) is some(rank) {
     ui.label("The committee names you {rank.title}.", style: styles.strong)
     ui.label(rank.remark, style: styles.good)
-    if score.goal(points, ceiling) is some(next) {
+    if score.goal(points, most) is some(next) {
       ui.label("A score of {next.least.with_commas()} makes a {next.title}.", style: styles.muted)
     }
 
-    if score.next_rank(ceiling) is some(beyond) {
+    if score.next_rank(most) is some(beyond) {
       ui.label(
-        "This week can't score over {ceiling.with_commas()}, so it makes no {beyond.title}.",
+        "This week can't score over {most.with_commas()}, so it makes no {beyond.title}.",
         style: styles.muted,
       )
     }

@@ -1,6 +1,7 @@
 // One holiday week in the harbor. This module knows nothing about the screen.
 import ./arrivals { Schedule, is_playable }
 import ./boat { Boat, Kind, Night, final_night }
+import ./ceiling { best_score, most_from_boat, most_in_week, night_is_paid }
 import ./event { Action, Event }
 import ./raft { Raft, floats_on, has_room_for }
 import ./tide { UsualDepth }
@@ -103,48 +104,6 @@ pub type Game {
   // does half of a departure, and `advance` answers for the whole.
   claim every method except [record] { best_score(self) <= best_score(old self) }
 
-spec fn goodwill_from(entry: Entry) -> Int {
-  (if entry.gives_thanks { 1 } else { 0 })
-    - entry.event.complaints.sum(complaint => complaint.hours_lost)
-}
-
-// The score from a boat's thanks, and from her fees for this night and the rest of her stay.
-spec fn due_from(boat: Boat, night: Int) -> Int {
-  boat.kind.fee * (boat.last_night - night + 1) + 5
-}
-
-// Nightfall moves a night's fees from what's due into the score.
-proof fn night_is_paid(boats: [Boat], night: Night) {
-  claim boats.sum(boat => due_from(boat, night))
-    == boats.sum(boat => boat.kind.fee) + boats.sum(boat => due_from(boat, night + 1))
-}
-
-// The most that a boat which comes on this evening can add to the score.
-pub spec fn worth(boat: Boat, arrives: Night) -> Int {
-  has_water = any berth: Berth {
-    every night in arrives..=boat.last_night { floats_on(night, berth.usual_depth, boat) }
-  }
-
-  if has_water { due_from(boat, arrives) } else { 0 }
-}
-
-// The same for all the boats that come on this evening or later.
-pub spec fn worth_from(schedule: Schedule, night: Int) -> Int {
-  if not 0 <= night < 7 { return 0 }
-  schedule[night].sum(boat => worth(boat, night)) + worth_from(schedule, night + 1)
-}
-
-// The score so far, and the most that can be added by the boats that are tied up, those that are
-// waiting, and those that have yet to come.
-pub spec fn best_score(game: Game) -> Int {
-  unpaid = if game.phase is :evening { game.night } else { game.night + 1 }
-  game.fees
-    + 5 * (30 + game.log.sum(entry => goodwill_from(entry)))
-    + game.rafts.sum(raft => raft.boats.sum(boat => due_from(boat, unpaid)))
-    + game.queue.sum(boat => worth(boat, game.night))
-    + worth_from(game.schedule, game.night + 1)
-}
-
 spec fn are_for_different_boats(discounts: [Discount]) -> Bool {
   every later in 0..discounts.size {
     every earlier in 0..later { discounts[earlier].shifted != discounts[later].shifted }
@@ -158,7 +117,7 @@ spec fn bedtime_at(rafts: [Raft; 4], spot: Spot) -> Int {
 pub fn Game.new(schedule: Schedule) -> Game {
   proved require is_playable(schedule)
 
-  claim result.schedule == schedule and best_score(result) == 150 + worth_from(schedule, 0)
+  claim result.schedule == schedule and best_score(result) == most_in_week(schedule)
 
   rafts = [
     Raft.new(Berth.slipway.usual_depth),
@@ -309,7 +268,7 @@ pub fn Game.send_away(edit self, choice: Size) {
 fn Game.leave_queue(edit self, choice: Size) {
   proved require choice < @queue.size
 
-  claim best_score(self) <= best_score(old self) - worth((old @queue)[choice], old @night)
+  claim best_score(self) <= best_score(old self) - most_from_boat((old @queue)[choice], old @night)
   claim evening_went_on(old self, self)
 
   @queue.remove(choice)

@@ -1,8 +1,6 @@
 // How a finished week is judged.
-import ./arrivals { Schedule, is_playable }
-import ./boat { Boat, Night }
-import ./game { Berth, Game, best_score, starting_goodwill, worth, worth_from }
-import ./tide
+import ./ceiling { best_score }
+import ./game { Game }
 
 pub const points_per_goodwill = 5
 
@@ -20,39 +18,6 @@ pub fn points(game: Game) -> Int {
   claim result <= best_score(game)
 
   game.fees + points_per_goodwill * game.goodwill()
-}
-
-// All her fees and her thanks, unless no raft has the water for her whole stay.
-fn most_from(boat: Boat, arrives: Night) -> Int {
-  proved require arrives <= boat.last_night
-
-  claim result == worth(boat, arrives)
-
-  has_water = Berth.all.any(
-    berth => boat.draft <= tide.least_depth(arrives, boat.last_night, berth.usual_depth)
-  )
-  if has_water {
-    boat.kind.fee * (boat.last_night - arrives + 1) + points_per_goodwill
-  } else {
-    0
-  }
-}
-
-// No play of the week scores more. It ignores full rafts, discounts and complaints, so the best
-// play may score less.
-pub fn ceiling(schedule: Schedule) -> Int {
-  proved require is_playable(schedule)
-
-  claim result == 150 + worth_from(schedule, 0)
-
-  var total = points_per_goodwill * starting_goodwill
-  for night, boats in schedule {
-    invariant total + worth_from(schedule, night) == 150 + worth_from(schedule, 0)
-
-    for boat in boats { total += most_from(boat, night) }
-  }
-
-  total
 }
 
 // Returns none if the goodwill ran out, whatever the fees were.
