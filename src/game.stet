@@ -6,6 +6,8 @@ import ./event { Action, Event }
 import ./raft { Raft, floats_on, has_room_for }
 import ./tide { UsualDepth }
 
+part discounts
+
 // The places along the dock where a raft can lie.
 pub table Berth | title: Str  | usual_depth: UsualDepth {
   slipway       | "Slipway"   | 14
@@ -26,16 +28,6 @@ claim every berth: Berth {
 pub const max_waiting = 3
 
 pub const starting_goodwill = 30
-
-// The dollars that come off a night's fee for a boat that was shifted that evening.
-pub const discount_dollars = 10
-
-// Even the cheapest boat is never paid to stay.
-claim every kind: Kind { kind.fee > discount_dollars }
-
-// The names of a boat that was shifted, and of the first arrival that she made way for that
-// evening.
-pub data Discount { shifted: Text, arrival: Text }
 
 // It's morning once the night's last boat has left. The week is over after Sunday night, or on the
 // first morning with no goodwill.
@@ -104,12 +96,6 @@ pub type Game {
   // does half of a departure, and `advance` answers for the whole.
   claim every method except [record] { best_score(self) <= best_score(old self) }
 
-spec fn are_for_different_boats(discounts: [Discount]) -> Bool {
-  every later in 0..discounts.size {
-    every earlier in 0..later { discounts[earlier].shifted != discounts[later].shifted }
-  }
-}
-
 spec fn bedtime_at(rafts: [Raft; 4], spot: Spot) -> Int {
   rafts[Int(spot.berth)].boats.get(spot.place)?.crew.bedtime else 0
 }
@@ -134,69 +120,6 @@ pub fn Game.raft(self, berth: Berth) -> read Raft { @rafts[Int(berth)] }
 pub fn Game.waiting(self) -> [Boat] { @queue.first_items(max_waiting) }
 
 pub fn Game.goodwill(self) -> Int { starting_goodwill + @log.sum(entry => entry.goodwill()) }
-
-// The discounts that have come off this night's fees.
-pub fn Game.discounts_given(self, night: Night) -> [Discount] {
-  if night == @night and @phase is :evening { [] } else { @discounts[night] }
-}
-
-// The dollars that have gone in discounts this week.
-pub fn Game.dollars_off(self) -> Int {
-  var count = 0
-  for night in 0..=@night { count += @discounts_given(night).size }
-  discount_dollars * count
-}
-
-fn Game.has_discount(self, name: Str) -> Bool {
-  @discounts[@night].any(given => given.shifted == name)
-}
-
-// The boats that an arrival at this place would shift, and that have no discount yet tonight.
-fn Game.newly_shifted(self, berth: Berth, place: Size) -> List<Text> {
-  require place <= @raft(berth).boats.size
-
-  spec shifted = @raft(berth).boats[place..]
-  claim every later in 0..result.size {
-    every earlier in 0..later { result[earlier] != result[later] }
-  }
-
-  claim every boat in shifted { result.has(boat.name) != @has_discount(boat.name) }
-  claim every name in result {
-    not @has_discount(name) and any boat in shifted { boat.name == name }
-  }
-
-  var names = List<Text>()
-  for boat in @raft(berth).boats[place..] {
-    if not @has_discount(boat.name) { names.push_unique(boat.name) }
-  }
-
-  names
-}
-
-// The dollars that tying a boat at this place would add to tonight's discounts.
-pub fn Game.price(self, berth: Berth, place: Size) -> Int {
-  require place <= @raft(berth).boats.size
-
-  discount_dollars * @newly_shifted(berth, place).size
-}
-
-spec fn dollars_off_tonight(game: Game) -> Int { 10 * game.discounts[game.night].size }
-
-// True if each of the `shifted` boats has a discount tonight, those that are new are just for them
-// and name the arrival, and no other discount has changed.
-spec fn discounts_went_to(shifted: [Boat], arrival: Boat, before: Game, after: Game) -> Bool {
-  (had, has) = (before.discounts[before.night], after.discounts[before.night])
-  has.starts_with(had)
-    and (every boat in shifted {
-      any given in has { given.shifted == boat.name }
-    })
-    and (every given in has[had.size..] {
-      given.arrival == arrival.name and any boat in shifted { boat.name == given.shifted }
-    })
-    and every night in 0..7 {
-      night == before.night or after.discounts[night] == before.discounts[night]
-    }
-}
 
 // True if night has fallen just when the last boat was dealt with. Then each boat that's tied up
 // has paid once, less tonight's discounts, and each crew with a deck to cross is due home once.
