@@ -1,4 +1,5 @@
-// One holiday week in the harbor. This module knows nothing about the screen.
+// One holiday week in the harbor: its state, and then the play of an evening, a night and a
+// morning. This module knows nothing about the screen.
 import ./arrivals { Schedule, is_playable }
 import ./boat { Boat, Kind, Night, final_night }
 import ./ceiling { best_score, most_from_boat, most_in_week, night_is_paid }
@@ -6,7 +7,7 @@ import ./event { Action, Event }
 import ./raft { Raft, floats_on, has_room_for }
 import ./tide { UsualDepth }
 
-part discounts
+part discounts, game_specs
 
 // The places along the dock where a raft can lie.
 pub table Berth | title: Str  | usual_depth: UsualDepth {
@@ -96,10 +97,6 @@ pub type Game {
   // does half of a departure, and `advance` answers for the whole.
   claim every method except [record] { best_score(self) <= best_score(old self) }
 
-spec fn bedtime_at(rafts: [Raft; 4], spot: Spot) -> Int {
-  rafts[Int(spot.berth)].boats.get(spot.place)?.crew.bedtime else 0
-}
-
 pub fn Game.new(schedule: Schedule) -> Game {
   proved require is_playable(schedule)
 
@@ -121,26 +118,16 @@ pub fn Game.waiting(self) -> [Boat] { @queue.first_items(max_waiting) }
 
 pub fn Game.goodwill(self) -> Int { starting_goodwill + @log.sum(entry => entry.goodwill()) }
 
-// True if night has fallen just when the last boat was dealt with. Then each boat that's tied up
-// has paid once, less tonight's discounts, and each crew with a deck to cross is due home once.
-spec fn evening_went_on(before: Game, after: Game) -> Bool {
-  after.night == before.night
-    and after.log == before.log
-    and if after.queue.size > 0 {
-      after.fees == before.fees
-    } else {
-      after.phase is :night
-        and after.fees
-          == before.fees
-            + after.rafts.sum(raft => raft.boats.sum(boat => boat.kind.fee))
-            - dollars_off_tonight(after)
-        and every berth: Berth {
-          every place in 1..after.raft(berth).boats.size {
-            after.ashore.count_of(Spot { berth, place }) == 1
-          }
-        }
-    }
+// The names of the boats in a raft whose crews have no thanks left to give.
+pub fn Game.woken(self, berth: Berth) -> List<Text> {
+  claim every boat in @raft(berth).boats { result.has(boat.name) != slept_well(@log, boat.name) }
+
+  @raft(berth).boats.filter(boat => @has_woken(boat)).map(boat => boat.name)
 }
+
+fn Game.has_woken(self, boat: Boat) -> Bool { @log.any(entry => entry.event.woke(boat)) }
+
+// The evening, when each boat in the queue is tied up or sent away.
 
 // Ties one of the waiting boats at a place in a raft, or fails with the raft's refusal.
 pub fn Game.tie_up(edit self, choice: Size, berth: Berth, place: Size) {
@@ -210,98 +197,7 @@ fn Game.leave_queue(edit self, choice: Size) {
   @ashore = crossers.sorted_by(spot => @boat_at(spot).crew.bedtime).reversed()
 }
 
-fn Game.spots(self) -> List<Spot> {
-  claim every spot: Spot {
-    result.count_of(spot) == if spot.place < @raft(spot.berth).boats.size { 1 } else { 0 }
-  }
-
-  var spots = List<Spot>()
-  for done, berth in Berth.all {
-    invariant every spot: Spot {
-      spots.count_of(spot)
-        == if Int(spot.berth) < done and spot.place < @raft(spot.berth).boats.size { 1 } else { 0 }
-    }
-
-    spec before = spots
-    for place in 0..@raft(berth).boats.size {
-      invariant every spot: Spot {
-        spots.count_of(spot)
-          == before.count_of(spot) + if spot.berth == berth and spot.place < place { 1 } else { 0 }
-      }
-
-      spots.push(Spot { berth, place })
-    }
-  }
-
-  spots
-}
-
-fn Game.boat_at(self, spot: Spot) -> read Boat { @raft(spot.berth).boats[spot.place] }
-
-// True if the boat at `spot` is due to leave this morning, and no other is due before it.
-spec fn goes_first(game: Game, spot: Spot) -> Bool {
-  mover = game.raft(spot.berth).boats.get(spot.place) else return false
-  mover.last_night == game.night and every berth: Berth {
-    every place, boat in game.raft(berth).boats {
-      if boat.last_night == game.night {
-        (mover.leaves_at(), -spot.place) <= (boat.leaves_at(), -place)
-      }
-    }
-  }
-}
-
-// Of those that leave in the same hour the outermost goes first, so they don't wake each other.
-fn Game.next_to_leave(self) -> Spot? {
-  claim if result is some(spot) {
-    goes_first(self, spot)
-  } else {
-    every berth: Berth {
-      every boat in @raft(berth).boats { boat.last_night != @night }
-    }
-  }
-
-  spots = @spots()
-  prove every berth: Berth {
-    every place in 0..@raft(berth).boats.size { spots.has(Spot { berth, place }) }
-  }
-
-  due = spots.filter(spot => @boat_at(spot).last_night == @night)
-  due.min_by(spot => (@boat_at(spot).leaves_at(), -spot.place))
-}
-
-// True if `entry` tells of the raft as it lay, and accounts for all that has changed in the harbor.
-spec fn accounts_for(entry: Entry, before: Game, after: Game) -> Bool {
-  event = entry.event
-  event.boats == before.raft(entry.berth).boats and every berth: Berth {
-    if berth == entry.berth and event.action is :departure {
-      after.raft(berth).boats == event.boats[..event.place] + event.boats[event.place + 1..]
-    } else {
-      after.raft(berth) == before.raft(berth)
-    }
-  }
-}
-
-// True if `entry` is what was due next. No boat leaves until every crew is home.
-spec fn is_next(entry: Entry, before: Game, after: Game) -> Bool {
-  spot = Spot { berth: entry.berth, place: entry.event.place }
-  entry.night == before.night and match entry.event.action {
-    :crossing => before.ashore == after.ashore + [spot]
-    :departure => before.ashore.size == 0 and goes_first(before, spot)
-  }
-}
-
-// True if the boat of this name has made no complaint in the log.
-spec fn slept_well(log: [Entry], name: Str) -> Bool {
-  every entry in log {
-    every complaint in entry.event.complaints { entry.event.boats[complaint.place].name != name }
-  }
-}
-
-// The most crossings and departures that the night can still hold, and one for the dawn.
-spec fn steps_left(game: Game) -> Int {
-  if game.phase is not :night { return 0 }
-  1 + game.ashore.size + game.rafts.sum(raft => raft.boats.size)
-}
+// The night, when the crews come home and then the boats leave.
 
 // Plays the night's next crossing or departure, or ends the night if there are no more.
 pub fn Game.advance(edit self) {
@@ -332,29 +228,29 @@ pub fn Game.advance(edit self) {
   }
 }
 
-fn Game.has_woken(self, boat: Boat) -> Bool { @log.any(entry => entry.event.woke(boat)) }
+// Of those that leave in the same hour the outermost goes first, so they don't wake each other.
+fn Game.next_to_leave(self) -> Spot? {
+  claim if result is some(spot) {
+    goes_first(self, spot)
+  } else {
+    every berth: Berth {
+      every boat in @raft(berth).boats { boat.last_night != @night }
+    }
+  }
 
-// The names of the boats in a raft whose crews have no thanks left to give.
-pub fn Game.woken(self, berth: Berth) -> List<Text> {
-  claim every boat in @raft(berth).boats { result.has(boat.name) != slept_well(@log, boat.name) }
+  spots = @spots()
+  prove every berth: Berth {
+    every place in 0..@raft(berth).boats.size { spots.has(Spot { berth, place }) }
+  }
 
-  @raft(berth).boats.filter(boat => @has_woken(boat)).map(boat => boat.name)
+  due = spots.filter(spot => @boat_at(spot).last_night == @night)
+  due.min_by(spot => (@boat_at(spot).leaves_at(), -spot.place))
 }
 
 fn Game.record(edit self, action: Action, spot: Spot) {
   event = Event.new(action, @raft(spot.berth).boats, spot.place)
   gives_thanks = action is :departure and not @has_woken(event.mover())
   @log.push(Entry { night: @night, berth: spot.berth, event, gives_thanks })
-}
-
-// The boats in a raft that aren't due to leave this morning.
-spec fn staying(game: Game, berth: Berth) -> [Boat] {
-  game.raft(berth).boats.filter(boat => boat.last_night != game.night)
-}
-
-// The events that the log has, and the most that it can still gain from the boats in the harbor.
-spec fn events_in_all(game: Game) -> Int {
-  game.log.size + game.ashore.size + game.rafts.sum(raft => raft.boats.size)
 }
 
 // Plays the rest of the night at once, for a player who skips it.
@@ -384,6 +280,8 @@ pub fn Game.finish_night(edit self) {
   }
 }
 
+// The morning, when the goodwill is judged.
+
 // Goes on to the next evening, or ends the week.
 pub fn Game.leave_morning(edit self) {
   require @phase is :morning
@@ -409,3 +307,33 @@ pub fn Game.leave_morning(edit self) {
   @queue = @schedule[@night]
   @phase = :evening
 }
+
+// Finding the boats in the harbor.
+
+fn Game.spots(self) -> List<Spot> {
+  claim every spot: Spot {
+    result.count_of(spot) == if spot.place < @raft(spot.berth).boats.size { 1 } else { 0 }
+  }
+
+  var spots = List<Spot>()
+  for done, berth in Berth.all {
+    invariant every spot: Spot {
+      spots.count_of(spot)
+        == if Int(spot.berth) < done and spot.place < @raft(spot.berth).boats.size { 1 } else { 0 }
+    }
+
+    spec before = spots
+    for place in 0..@raft(berth).boats.size {
+      invariant every spot: Spot {
+        spots.count_of(spot)
+          == before.count_of(spot) + if spot.berth == berth and spot.place < place { 1 } else { 0 }
+      }
+
+      spots.push(Spot { berth, place })
+    }
+  }
+
+  spots
+}
+
+fn Game.boat_at(self, spot: Spot) -> read Boat { @raft(spot.berth).boats[spot.place] }
