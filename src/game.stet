@@ -161,7 +161,7 @@ pub fn Game.tie_up(edit self, choice: Size, berth: Berth, place: Size) {
     @newly_shifted(berth, place).map(shifted => Discount { shifted, arrival: arrival.name })
   @rafts[Int(berth)].tie(arrival, place, @night)
   @discounts[@night].append(discounts)
-  @leave_queue(choice)
+  @next_boat_or_nightfall(choice)
 }
 
 pub fn Game.send_away(edit self, choice: Size) {
@@ -172,10 +172,11 @@ pub fn Game.send_away(edit self, choice: Size) {
   claim @discounts == old @discounts
 
   @sent_away += 1
-  @leave_queue(choice)
+  @next_boat_or_nightfall(choice)
 }
 
-fn Game.leave_queue(edit self, choice: Size) {
+// Takes the boat that was dealt with out of the queue. If she was the last, night falls.
+fn Game.next_boat_or_nightfall(edit self, choice: Size) {
   proved require choice < @queue.size
 
   claim best_score(self) <= best_score(old self) - most_from_boat((old @queue)[choice], old @night)
@@ -189,12 +190,20 @@ fn Game.leave_queue(edit self, choice: Size) {
   proof night_is_paid(@rafts[2].boats, @night)
   proof night_is_paid(@rafts[3].boats, @night)
   @phase = :night
-  @fees += @rafts.sum(raft => raft.boats.sum(boat => boat.kind.fee))
-  @fees -= discount_dollars * @discounts[@night].size
+  @fees += @fees_tonight()
+  @ashore = @crews_to_come_home()
+}
 
-  // The crew against the dock has no deck to cross.
+// Every boat that's tied up pays, less the evening's discounts.
+fn Game.fees_tonight(self) -> Int {
+  @rafts.sum(raft => raft.boats.sum(boat => boat.kind.fee))
+    - discount_dollars * @discounts[@night].size
+}
+
+// The one with the earliest bedtime is last. A crew against the dock has no deck to cross.
+fn Game.crews_to_come_home(self) -> List<Spot> {
   crossers = @spots().filter(spot => spot.place > 0)
-  @ashore = crossers.sorted_by(spot => @boat_at(spot).crew.bedtime).reversed()
+  crossers.sorted_by(spot => @boat_at(spot).crew.bedtime).reversed()
 }
 
 // The night, when the crews come home and then the boats leave.
