@@ -4,8 +4,10 @@ import extra/tui { Run, Style }
 import ./app { App }
 import ./boat { Boat }
 import ./chart { Strip }
-import ./forecast { Quote, lost_between }
+import ./clash { clash }
+import ./forecast_specs { lost_between }
 import ./game { Berth, Game, max_waiting }
+import ./quote { Quote, free_is_quiet, quote }
 import ./raft { has_room_for, max_boats }
 import ./styles
 import ./words
@@ -74,7 +76,7 @@ fn marked(priced: Str) -> Text {
 }
 
 fn quote_for(game: Game, berth: Berth, boat: Boat, place: Size) -> Quote {
-  forecast.quote(game.raft(berth).with_boat(boat, place), place, game.night, game.woken(berth))
+  quote(game.raft(berth).with_boat(boat, place), place, game.night, game.woken(berth))
 }
 
 fn caption(game: Game, berth: Berth, boat: Boat, place: Size) -> (Text, Style) {
@@ -96,7 +98,7 @@ fn caption(game: Game, berth: Berth, boat: Boat, place: Size) -> (Text, Style) {
   // A boat that fits is quoted the forecast for this place in this raft.
   claim if has_room_for(game.raft(berth), boat, game.night) {
     Quote { least: low, most: high, .. } =
-      forecast.quote(game.raft(berth).with_boat(boat, place), place, game.night, game.woken(berth))
+      quote(game.raft(berth).with_boat(boat, place), place, game.night, game.woken(berth))
     result.0 == if high == 0 { "all quiet" } else { "costs {words.range(low, high)}" }
   }
 
@@ -105,12 +107,7 @@ fn caption(game: Game, berth: Berth, boat: Boat, place: Size) -> (Text, Style) {
   }
 
   Quote { least, most, .. } = quote_for(game, berth, boat, place)
-  proof forecast.free_is_quiet(
-    game.raft(berth).with_boat(boat, place),
-    place,
-    game.night,
-    game.woken(berth),
-  )
+  proof free_is_quiet(game.raft(berth).with_boat(boat, place), place, game.night, game.woken(berth))
   if most == 0 {
     ("all quiet", styles.good)
   } else {
@@ -164,10 +161,10 @@ fn advice(game: Game, berth: Berth, boat: Boat, place: Size) -> List<Run> {
 
   pairs = raft.boats[..place].map(inner => (inner, boat))
     + raft.boats[place..].map(outer => (boat, outer))
-  clashes = pairs.map(((inner, outer)) => (forecast.clash(inner, outer, game.night), inner, outer))
-  var troubles = clashes.flat_map(((clash, inner, outer)) => words.clash(clash, inner, outer))
+  clashes = pairs.map(((inner, outer)) => (clash(inner, outer, game.night), inner, outer))
+  var troubles = clashes.flat_map(((sleep, inner, outer)) => words.clash(sleep, inner, outer))
   if troubles.size >= advice_rows {
-    troubles = clashes.flat_map(((clash, inner, outer)) => words.brief_clash(clash, inner, outer))
+    troubles = clashes.flat_map(((sleep, inner, outer)) => words.brief_clash(sleep, inner, outer))
   }
 
   if troubles.is_empty() {
@@ -175,8 +172,10 @@ fn advice(game: Game, berth: Berth, boat: Boat, place: Size) -> List<Run> {
     return [Run { text, style: styles.good }]
   }
 
-  quote = quote_for(game, berth, boat, place)
-  if words.thanks_at_stake(quote, raft.with_boat(boat, place)) is some(text) { troubles.push(text) }
+  quoted = quote_for(game, berth, boat, place)
+  if words.thanks_at_stake(quoted, raft.with_boat(boat, place)) is some(text) {
+    troubles.push(text)
+  }
 
   troubles.map(text => Run { text, style: styles.risky })
 }

@@ -2,9 +2,9 @@
 import ./app { App }
 import ./boat { Boat }
 import ./event { Action }
-import ./forecast
 import ./keyboard { Player, four_boats }
 import ./players { sleep_range }
+import ./quote { quote }
 import ./reading { squeezed }
 import ./samples { Visit, boats_of, tie_outside, week_of }
 
@@ -111,10 +111,10 @@ test "the help says which to believe when the advice adds up to more than the qu
 test "the advice adds up to the quote, or to more for the help's reason" (visits: [Visit; 5]) {
   (boats, text) = (boats_of(visits), help())
   for place, newcomer in boats {
-    quote = forecast.quote(boats, place, 0, [])
+    quoted = quote(boats, place, 0, [])
     (_, most_sleep) = sleep_range(boats[..place] + boats[place + 1..], newcomer, place, 0)
-    advised = most_sleep + quote.risks_thanks.count(is_at_stake => is_at_stake)
-    expect advised >= quote.most
-    if advised > quote.most { expect text.contains("The advice may add up to more") }
+    advised = most_sleep + quoted.risks_thanks.count(is_at_stake => is_at_stake)
+    expect advised >= quoted.most
+    if advised > quoted.most { expect text.contains("The advice may add up to more") }
   }
 }

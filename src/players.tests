@@ -1,7 +1,7 @@
 // Players for the tests that go through whole weeks.
 import random { Rng }
 import ./boat { Boat, Night }
-import ./forecast { clash }
+import ./clash { clash }
 import ./game { Berth, Game }
 
 pub data Move { choice: Size, berth: Berth, place: Size }

@@ -4,12 +4,13 @@ import random
 import ./app { App }
 import ./arrivals { Schedule, Seed, schedule }
 import ./boat { Boat, Night }
+import ./clash { clash }
 import ./event { Event }
-import ./forecast { clash, quote }
 import ./game { Berth, Entry, Game }
 import ./keyboard { Player, down }
 import ./logbook
 import ./players { keys_for, make_move, random_move }
+import ./quote { quote }
 import ./reading {
   accounts_on, advice_on, caption_at, has_gap_above_advice, heading_on, hulls_at, morning_log_on,
   night_log_on, page_on, sign_at, squeezed, tally_on, waiting_list_on,

@@ -1,6 +1,7 @@
 // How the game says things.
 import ./boat { Boat, Crew, Depth, Hour, Night }
-import ./forecast { Clash, Quote }
+import ./clash { Clash }
+import ./quote { Quote }
 import ./raft { Raft, Refusal, max_boats }
 import ./tide
 
@@ -84,9 +85,9 @@ pub fn brief_clash(sleep: Clash, inner: Boat, outer: Boat) -> List<Text> {
 }
 
 // Returns none if no thanks are at stake. It has to fit on one line with five of the longest names.
-pub fn thanks_at_stake(quote: Quote, raft: [Boat]) -> Text? {
+pub fn thanks_at_stake(quote: Quote, lineup: [Boat]) -> Text? {
   var names = List<Text>()
-  for place, boat in raft {
+  for place, boat in lineup {
     if quote.risks_thanks[place] { names.push(boat.name) }
   }
 

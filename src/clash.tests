@@ -101,16 +101,3 @@ test "the range is just what can happen, over every hour that the boats could le
   (least, most) = sleep_range(given[..size], given[size], size, 0)
   expect costs.min() == least and costs.max() == most
 }
-
-test "a quote counts the crews outside her, who cross her deck and may be woken as she leaves" {
-  raft = [boat("A", earliest: 4), boat("B", crew: :band)]
-  expect quote(raft, 0, 0, []) == Quote { least: 7, most: 9, risks_thanks: [true, true] }
-  expect quote(raft, 0, 0, ["B"]) == Quote { least: 6, most: 8, risks_thanks: [true, false] }
-}
-
-test "between two boats, her cheapest hour may be in the middle of her window" {
-  // If A goes at 7, she costs 2 by leaving at 6, 1 at 7, and 2 at 8, when she keeps back her
-  // thanks.
-  raft = [boat("A", earliest: 5), boat("B", earliest: 6), boat("C")]
-  expect quote(raft, 1, 0, []) == Quote { least: 1, most: 6, risks_thanks: [false, true, false] }
-}

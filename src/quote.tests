@@ -1,5 +1,3 @@
-// Holds the quote on the screen up to the goodwill that the berth then costs in real play. Nothing
-// here calls the forecast.
 import random
 import ./app { App }
 import ./arrivals { Seed, schedule }
@@ -9,6 +7,22 @@ import ./keyboard { Player, down }
 import ./players { keys_for, random_move }
 import ./reading { advice_on }
 import ./samples { Visit, boat, tie_outside, week_of }
+
+test "a quote counts the crews outside her, who cross her deck and may be woken as she leaves" {
+  lineup = [boat("A", earliest: 4), boat("B", crew: :band)]
+  expect quote(lineup, 0, 0, []) == Quote { least: 7, most: 9, risks_thanks: [true, true] }
+  expect quote(lineup, 0, 0, ["B"]) == Quote { least: 6, most: 8, risks_thanks: [true, false] }
+}
+
+test "between two boats, her cheapest hour may be in the middle of her window" {
+  // If A goes at 7, she costs 2 by leaving at 6, 1 at 7, and 2 at 8, when she keeps back her
+  // thanks.
+  lineup = [boat("A", earliest: 5), boat("B", earliest: 6), boat("C")]
+  expect quote(lineup, 1, 0, []) == Quote { least: 1, most: 6, risks_thanks: [false, true, false] }
+}
+
+// The rest hold the quote on the screen up to the goodwill that the berth then costs in real play.
+// None of them calls the forecast.
 
 type Inside = Size where it <= 4
 
@@ -148,10 +162,10 @@ test "the quote counts the thanks that woken crews keep back" {
 }
 
 // Expects this caption at the Pierhead and this advice, after these keys in this week.
-fn check_quote(week: Seed, keys: Str, quote: Str, lines: [Text]) {
+fn check_quote(week: Seed, keys: Str, caption: Str, lines: [Text]) {
   var player = Player.new(App.new(week))
   screen = player.press("4{keys}")
-  expect screen.contains("▲ {quote} ▲") and advice_on(screen) == lines
+  expect screen.contains("▲ {caption} ▲") and advice_on(screen) == lines
 }
 
 test "the newcomer's own thanks count too" {
