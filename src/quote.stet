@@ -9,7 +9,7 @@
 // place in it.
 import ./boat { Boat, Night }
 import ./forecast_specs { goodwill_lost, look_alike, loses_thanks, lost_between }
-import ./outcome { cost, costs_thanks, outcomes }
+import ./outcome { outcomes }
 
 // The goodwill that a berth would cost in sleep and thanks, compared with a raft to itself, if no
 // more boats came.
@@ -58,14 +58,14 @@ pub fn quote(lineup: [Boat], newcomer: Size, tonight: Night, woken: [Text]) -> Q
   // Every boat's hours have to be tried. By leaving earlier, the newcomer may escape one boat and
   // wake another, and another boat may wake a crew whose thanks she would have cost.
   possible = outcomes(lineup)
-  costs = possible.map(outcome => cost(outcome, newcomer, tonight, woken))
+  costs = possible.map(outcome => outcome.cost(newcomer, tonight, woken))
 
-  prove possible.has(lineup)
+  prove any outcome in possible { outcome.boats == lineup }
   Quote {
     least: costs.min() else panic("every lineup has an outcome"),
     most: costs.max() else panic("every lineup has an outcome"),
     risks_thanks: List.filled_by(lineup.size, place => {
-      possible.any(outcome => costs_thanks(outcome, newcomer, woken, place))
+      possible.any(outcome => outcome.costs_thanks(newcomer, woken, place))
     }),
   }
 }
