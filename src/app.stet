@@ -1,6 +1,7 @@
 // A game, and where the player's attention is.
 import ./arrivals { Seed, schedule }
 import ./game { Berth, Entry, Game }
+import ./offer { Offer }
 
 // How long an event is on the screen. One that wakes somebody stays for long enough to read.
 const quiet_beats = 7
@@ -48,17 +49,21 @@ pub fn App.move_berth(edit self, step: Int) {
   @select(@choice, Berth.all[(Int(@berth) + step).floor_mod(Berth.all.size)])
 }
 
-// Does nothing if she can't lie there.
-pub fn App.move_inward(edit self, step: Int) {
-  (raft, boat) = (@game.raft(@berth), @game.waiting()[@choice])
-  place = Size.of(@offered_place(@berth) - step) else return
-  if raft.refusal(boat, @game.night) is none and raft.allows(boat, place) { @steps_in += step }
-}
-
 // Where the selected boat would lie in this raft.
-pub fn App.offered_place(self, berth: Berth) -> Size {
+fn App.offered_place(self, berth: Berth) -> Size {
   outermost = @game.raft(berth).places_for(@game.waiting()[@choice]).outermost
   if berth == @berth { outermost - @steps_in } else { outermost }
+}
+
+// What this raft offers the selected boat.
+pub fn App.offer(self, berth: Berth) -> Offer {
+  Offer.new(@game, berth, @game.waiting()[@choice], @offered_place(berth))
+}
+
+// Moves her from the place in the selected raft's offer. Does nothing if she can't lie there.
+pub fn App.move_inward(edit self, offer: Offer, step: Int) {
+  place = Size.of(offer.place - step) else return
+  if offer.fits() and @game.raft(offer.berth).allows(offer.boat, place) { @steps_in += step }
 }
 
 pub fn App.tie_up(edit self) {

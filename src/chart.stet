@@ -3,6 +3,7 @@ import extra/tui { Color, Frame, Style }
 import ./boat { Boat, Kind, Night }
 import ./event { Event }
 import ./game { Berth, Game }
+import ./offer { Offer }
 import ./raft { max_boats }
 import ./tide
 import ./words
@@ -95,11 +96,12 @@ pub fn Strip.at_rest(game: Game, berth: Berth) -> Strip {
   strip
 }
 
-// Shows where a waiting boat would lie, and the boats that she would shift.
-pub fn Strip.with_outline(game: Game, berth: Berth, newcomer: Boat, place: Size) -> Strip {
-  var strip = Strip.new(berth, game.night, false)
-  for at, boat in game.raft(berth).with_boat(newcomer, place) {
-    if at == place { strip.add_outline(boat, at) } else { strip.add_boat(boat, at) }
+// Shows where a waiting boat would lie, and the boats that she would shift, unless she's refused.
+pub fn Strip.with_outline(game: Game, offer: Offer) -> Strip {
+  :fits(terms) = offer.answer else return Strip.at_rest(game, offer.berth)
+  var strip = Strip.new(offer.berth, game.night, false)
+  for at, boat in terms.lineup {
+    if at == offer.place { strip.add_outline(boat, at) } else { strip.add_boat(boat, at) }
   }
 
   strip

@@ -5,10 +5,9 @@ import ./app { App }
 import ./boat { Boat }
 import ./chart { Strip }
 import ./clash { clash }
-import ./forecast_specs { lost_between }
 import ./game { Berth, Game, max_waiting }
-import ./quote { Quote, free_is_quiet, quote }
-import ./raft { has_room_for, max_boats }
+import ./offer { Offer, Terms }
+import ./raft { Refusal, max_boats }
 import ./styles
 import ./words
 
@@ -16,15 +15,12 @@ import ./words
 const advice_rows = max_boats
 
 pub fn show(edit app: App) {
-  boat = app.game.waiting()[app.choice]
-  ui.row(
-    () => for berth in Berth.all {
-      berth_column(app.game, berth, boat, app.offered_place(berth), berth == app.berth)
-    }
-  )
+  offers = Berth.all.map(berth => app.offer(berth))
+  selected = offers[Int(app.berth)]
+  ui.row(() => for offer in offers { berth_column(app.game, offer, offer.berth == app.berth) })
 
   waiting_list(app)
-  lines = advice(app.game, app.berth, boat, app.offered_place(app.berth))
+  lines = advice(app.game, selected, offers.any(offer => offer.fits()))
   ui.column(height: :fill, padding: (1, 0), () => {
     if lines.size < advice_rows { ui.label("") }
     for line in lines { ui.label(line.text, style: line.style) }
@@ -38,27 +34,28 @@ pub fn show(edit app: App) {
     if ui.is_pressed(:char(Char(u8('1' + Int(berth))))) { app.select(app.choice, berth) }
   }
 
-  if ui.is_pressed(:char('i')) { app.move_inward(1) }
-  if ui.is_pressed(:char('o')) { app.move_inward(-1) }
+  if ui.is_pressed(:char('i')) { app.move_inward(selected, 1) }
+  if ui.is_pressed(:char('o')) { app.move_inward(selected, -1) }
 
   // These moves are for good, so they can't share a key with closing a page or a report.
   if ui.is_pressed(:char(' ')) { app.tie_up() }
   if ui.is_pressed(:char('x')) { app.send_away() }
 }
 
-fn berth_column(game: Game, berth: Berth, boat: Boat, place: Size, is_selected: Bool) {
-  proved require boat.last_night >= game.night
-
-  fits = game.raft(berth).refusal(boat, game.night) is none
-  strip = if is_selected and fits {
-    Strip.with_outline(game, berth, boat, place)
+fn berth_column(game: Game, offer: Offer, is_selected: Bool) {
+  strip = if is_selected {
+    Strip.with_outline(game, offer)
   } else {
-    Strip.at_rest(game, berth)
+    Strip.at_rest(game, offer.berth)
   }
 
-  (text, style) = caption(game, berth, boat, place)
-  price = if fits { game.price(berth, place) } else { 0 }
-  priced = if price > 0 { "{text}, {words.dollars(price)}" } else { text }
+  (text, style) = caption(offer)
+  priced = if offer.answer is :fits(terms) and terms.price > 0 {
+    "{text}, {words.dollars(terms.price)}"
+  } else {
+    text
+  }
+
   ui.column(width: :fixed(chart.berth_columns), () => {
     ui.canvas(height: :fixed(chart.rows), (edit frame) => strip.draw(edit frame))
     ui.label(
@@ -75,43 +72,21 @@ fn marked(priced: Str) -> Text {
   if text.char_count() <= chart.berth_columns { text } else { text.trim() }
 }
 
-fn quote_for(game: Game, berth: Berth, boat: Boat, place: Size) -> Quote {
-  quote(game.raft(berth).with_boat(boat, place), place, game.night, game.woken(berth))
-}
+// The words under a raft, before any price.
+fn caption(offer: Offer) -> (Text, Style) {
+  // It's only called quiet if the boat fits and her quote is free, which Offer.new vouches for.
+  claim if result.0 == "all quiet" { offer.answer is :fits(terms) and terms.quote.most == 0 }
 
-fn caption(game: Game, berth: Berth, boat: Boat, place: Size) -> (Text, Style) {
-  require place <= game.raft(berth).boats.size
-  proved require boat.last_night >= game.night
-
-  // It's only called quiet if the boat fits, and no sleep can be lost between it and the boats
-  // on either side, whenever they leave. Those may still wake each other.
-  claim if result.0 == "all quiet" {
-    has_room_for(game.raft(berth), boat, game.night) and every at, other in game.raft(berth).boats {
-      if at < place {
-        lost_between(other, boat, game.night) == 0
-      } else {
-        lost_between(boat, other, game.night) == 0
-      }
-    }
+  // A boat that fits is shown the offer's quote.
+  claim if offer.answer is :fits(terms) {
+    (least, most) = (terms.quote.least, terms.quote.most)
+    result.0 == if most == 0 { "all quiet" } else { "costs {words.range(least, most)}" }
   }
 
-  // A boat that fits is quoted the forecast for this place in this raft.
-  claim if has_room_for(game.raft(berth), boat, game.night) {
-    Quote { least: low, most: high, .. } =
-      quote(game.raft(berth).with_boat(boat, place), place, game.night, game.woken(berth))
-    result.0 == if high == 0 { "all quiet" } else { "costs {words.range(low, high)}" }
-  }
-
-  if game.raft(berth).refusal(boat, game.night) is some(reason) {
-    return (words.short_refusal(reason), styles.bad)
-  }
-
-  Quote { least, most, .. } = quote_for(game, berth, boat, place)
-  proof free_is_quiet(game.raft(berth).with_boat(boat, place), place, game.night, game.woken(berth))
-  if most == 0 {
-    ("all quiet", styles.good)
-  } else {
-    ("costs {words.range(least, most)}", styles.risky)
+  match offer.answer {
+    :refused(reason) => (words.short_refusal(reason), styles.bad)
+    :fits(terms) if terms.quote.most == 0 => ("all quiet", styles.good)
+    :fits(terms) => ("costs {words.range(terms.quote.least, terms.quote.most)}", styles.risky)
   }
 }
 
@@ -150,17 +125,29 @@ fn details(game: Game, boat: Boat) -> Text {
   cells.join("")
 }
 
-// Gives the reasons for the selected berth's caption.
-fn advice(game: Game, berth: Berth, boat: Boat, place: Size) -> List<Run> {
-  raft = game.raft(berth)
-  if raft.refusal(boat, game.night) is some(reason) {
-    why = Run { text: words.refusal(reason, raft, boat, game.night), style: styles.bad }
-    if game.rafts.any(other => other.refusal(boat, game.night) is none) { return [why] }
-    return [why, Run { text: "No raft can take {boat.name} tonight. Press x to send the boat on." }]
+// Gives the reasons for the selected raft's caption.
+fn advice(game: Game, offer: Offer, fits_somewhere: Bool) -> List<Run> {
+  match offer.answer {
+    :refused(reason) => why_refused(game, offer, reason, fits_somewhere)
+    :fits(terms) => who_wakes_whom(game, offer, terms)
+  }
+}
+
+fn why_refused(game: Game, offer: Offer, reason: Refusal, fits_somewhere: Bool) -> List<Run> {
+  boat = offer.boat
+  why = Run {
+    text: words.refusal(reason, game.raft(offer.berth), boat, game.night),
+    style: styles.bad,
   }
 
-  pairs = raft.boats[..place].map(inner => (inner, boat))
-    + raft.boats[place..].map(outer => (boat, outer))
+  if fits_somewhere { return [why] }
+  [why, Run { text: "No raft can take {boat.name} tonight. Press x to send the boat on." }]
+}
+
+fn who_wakes_whom(game: Game, offer: Offer, terms: Terms) -> List<Run> {
+  boat = offer.boat
+  pairs = terms.lineup[..offer.place].map(inner => (inner, boat))
+    + terms.lineup[offer.place + 1..].map(outer => (boat, outer))
   clashes = pairs.map(((inner, outer)) => (clash(inner, outer, game.night), inner, outer))
   var troubles = clashes.flat_map(((sleep, inner, outer)) => words.clash(sleep, inner, outer))
   if troubles.size >= advice_rows {
@@ -172,10 +159,7 @@ fn advice(game: Game, berth: Berth, boat: Boat, place: Size) -> List<Run> {
     return [Run { text, style: styles.good }]
   }
 
-  quoted = quote_for(game, berth, boat, place)
-  if words.thanks_at_stake(quoted, raft.with_boat(boat, place)) is some(text) {
-    troubles.push(text)
-  }
+  if words.thanks_at_stake(terms.quote, terms.lineup) is some(text) { troubles.push(text) }
 
   troubles.map(text => Run { text, style: styles.risky })
 }
