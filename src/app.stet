@@ -70,13 +70,17 @@ pub fn App.tie_up(edit self) {
   // The screen already says why a berth is refused.
   // allow(slow-guard): checking her place looks at five boats at most.
   @game.tie_up(@choice, @berth, @offered_place(@berth)) catch _ { return }
-  (@choice, @steps_in, @beat) = (0, 0, 0)
+  @start_afresh()
 }
 
 pub fn App.send_away(edit self) {
   @game.send_away(@choice)
-  (@choice, @steps_in, @beat) = (0, 0, 0)
+  @start_afresh()
 }
+
+// A boat has been dealt with. What comes next is the first boat that's waiting, at her outermost
+// place, or else the night's first beat.
+fn App.start_afresh(edit self) { (@choice, @steps_in, @beat) = (0, 0, 0) }
 
 // The event that's being animated.
 pub fn App.playing(self) -> read Entry? {

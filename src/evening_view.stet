@@ -16,16 +16,23 @@ const advice_rows = max_boats
 
 pub fn show(edit app: App) {
   offers = Berth.all.map(berth => app.offer(berth))
-  selected = offers[Int(app.berth)]
+  draw(app, offers)
+  take_keys(edit app, offers[Int(app.berth)])
+}
+
+// There's an offer for each Berth, in order.
+fn draw(app: App, offers: [Offer]) {
   ui.row(() => for offer in offers { berth_column(app.game, offer, offer.berth == app.berth) })
 
   waiting_list(app)
-  lines = advice(app.game, selected, offers.any(offer => offer.fits()))
+  lines = advice(app.game, offers[Int(app.berth)], offers.any(offer => offer.fits()))
   ui.column(height: :fill, padding: (1, 0), () => {
     if lines.size < advice_rows { ui.label("") }
     for line in lines { ui.label(line.text, style: line.style) }
   })
+}
 
+fn take_keys(edit app: App, selected: Offer) {
   if ui.is_pressed(:up) { app.move_choice(-1) }
   if ui.is_pressed(:down) { app.move_choice(1) }
   if ui.is_pressed(:left) { app.move_berth(-1) }
