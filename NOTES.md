@@ -15,7 +15,6 @@
 
 ## Other rules
 - A week's visitors, and the hours when they really leave, are fixed by its number before any is placed. Heavy boats and anglers tend to leave early. A boat stays for one to three nights, and all have gone by the second Monday.
-- Up to three boats wait at once, and the player takes them in any order. Night falls as soon as the evening's last boat is dealt with.
 - A boat that's sent away doesn't complain. It pays no fee, and gives no thanks.
 - An arrival is first offered the outermost place that her weight allows. The offer starts afresh when another boat or raft is selected, but not when a key selects the same one again, a page is opened or the terminal is resized.
 - A raft's depth doesn't change along it, and a boat may draw exactly the depth that there is.
@@ -23,9 +22,7 @@
 - The tide stays low until Sunday morning's report is closed, and a boat that leaves on Saturday morning is gone before it falls. The heading says "low tide" meanwhile, but not over the final accounts. The night's number then reads "night 6/7", so that the heading's parts are two spaces or more apart and the whole meter shows at 80 columns.
 - Shifting wakes nobody, and costs no thanks. Its discounts come off at nightfall, and aren't in the logbook until then. They open the night's log in the order that the boats were first shifted, each with the arrival that she was first shifted for.
 - A quote compares a berth with a raft to herself even if no raft is empty, and a week that's cut short may charge less. A number between the two ends of a quote, or of a range in the advice, may be impossible.
-- A crew complains of every crossing that wakes it, even if another already has that night.
 - Goodwill has no upper limit, and may dip below zero in the night. It's judged only in the morning, including the last one.
-- Dockhand starts at 1,400, Berthing Master at 2,000 and Harbor Legend at 2,800.
 - The committee's verdict names the next rank as a goal unless its score is above the week's ceiling, and ends with the lowest rank whose score is. A score that equals the ceiling isn't above it. A dismissal has neither line.
 - A week is under way from when its first boat is dealt with until its final accounts.
 - While the terminal is smaller than 80 by 24, the game is paused. The question before quitting can still be asked and answered, even where its words don't fit, and it stays up through a change of size.
