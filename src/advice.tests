@@ -60,7 +60,7 @@ fn advised(lines: [Text], waker: Str, sleeper: Str) -> (Int, Int) {
   (0, 0)
 }
 
-// The line about thanks is held up to real play in quotes.tests.
+// The line about thanks is held up to real play in quote.tests.
 test "every line of advice about sleep comes true" (visits: [Visit; 5]) {
   size = each(0..5)
   steps_in = each(0..=size)
