@@ -64,17 +64,17 @@ fn advised(lines: [Text], waker: Str, sleeper: Str) -> (Int, Int) {
 test "every line of advice about sleep comes true" (visits: [Visit; 5]) {
   size = each(0..5)
   steps_in = each(0..=size)
-  raft = boats_of(visits[..=size])
+  visitors = boats_of(visits[..=size])
 
-  var player = playing(raft)
+  var player = playing(visitors)
   screen = player.press(" ".repeat(size) + "i".repeat(steps_in))
   lines = advice_on(screen).filter(line => not line.starts_with("Thanks at stake: "))
   expect not lines.is_empty()
 
   // Play both nights, unless the first one ends the week.
   _ = player.press("  \rx ")
-  newcomer = raft[size].name
-  for other in raft[..size] {
+  newcomer = visitors[size].name
+  for other in visitors[..size] {
     for (waker, sleeper) in [(newcomer, other.name), (other.name, newcomer)] {
       (least, most) = advised(lines, waker, sleeper)
       lost = lost_to(player.app.game, waker, sleeper)

@@ -1,6 +1,5 @@
 import random
 import ./arrivals { Seed, schedule }
-import ./boat as boats
 import ./game { Game }
 import ./players { make_move, random_move, sleep_range }
 import ./samples { Visit, boat, boats_of, tie_outside, week_of }

@@ -31,8 +31,8 @@ const long_names = ["Clementine", "Elbow Room", "Marguerite", "Sea Biscuit", "Te
 
 // Ties the boats up at the Pierhead, the first few on Monday and the rest on Tuesday, and stops
 // with the last one still waiting. Returns none if the player is dismissed before that.
-fn facing_the_last(raft: [Boat], on_monday: Size) -> Game? {
-  var game = week_of(raft[..on_monday] + [boat("Mon")], raft[on_monday..])
+fn facing_the_last(visitors: [Boat], on_monday: Size) -> Game? {
+  var game = week_of(visitors[..on_monday] + [boat("Mon")], visitors[on_monday..])
   for _ in 0..on_monday { tie_outside(edit game, 0, :pierhead) }
   game.send_away(0)
   game.finish_night()
