@@ -80,8 +80,8 @@ These rules are proved for every week and every way of playing it. The proofs ar
 - **Depth.** No boat is ever aground. Every raft has 0.3m less water on Saturday night, and its usual depth on the other six.
 - **Fees.** Each boat that's tied up pays once a night, with $10 off if she was shifted that evening. A move adds exactly its price to the discounts.
 - **The night.** Crews come home in order of bedtime, and then boats leave in order of time. Each boat leaves on the morning that she gave, within her window.
-- **Complaints and thanks.** Just the crews that were woken complain, for the hours given above. Each complaint names the crossing or departure that caused it. A crew gives thanks only if it never complained, and then always does.
-- **The forecast.** If no more boats come and she stays her full time, a berth's cost is within its quote, and the sleep that two boats cost each other is within the advice's range. Both ends of each range can happen, and the thanks at stake are just those that she could cost you. "All quiet" means that she fits, wakes nobody in that raft and is woken by nobody there.
+- **Complaints and thanks.** Just the crews that were woken complain, for the hours given above. Each complaint names the crossing or departure that caused it. A crew gives thanks as it leaves if it never complained, and otherwise doesn't.
+- **The forecast.** If no more boats come and she stays her full time, a berth's cost is within its quote, and the sleep that two boats cost each other is within the advice's range. Both ends of each range can happen, and the thanks at stake are just those that she could cost you. "All quiet" means that she fits, and can't wake the crews that are there now or be woken by them.
 - **The secret hours.** Neither the quote nor the advice's ranges depend on the hour when a boat will really leave.
 - **The ceiling.** A week's ceiling is as given above, and no play scores more. Your goal is the next rank if that's within the ceiling, and otherwise there's none.
 - **Getting to the end.** Every evening has a boat to deal with, and every night comes to its morning. The week ends after Sunday night or on a morning with no goodwill, and no sooner.
